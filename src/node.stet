@@ -9,6 +9,8 @@ pub fn KeyRange.covers(self, key: Str) -> Bool {
   if @high is some(high) { @low <= key < high } else { @low <= key }
 }
 
+pub KeyRange is Bytes
+
 pub KeyRange is Shown {
   fn text(self) -> Text { "[{@low}..{@high else ""})" }
 }

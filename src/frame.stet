@@ -1,0 +1,24 @@
+// A frame wraps bytes on the disk, so that a torn, damaged or misplaced write is noticed. It has a
+// checksum of all that follows it, a stamp that says where it belongs, a size and the payload.
+import crc
+
+pub const header_size = 20
+
+pub data Frame { stamp: Size, payload: [u8] }
+
+pub fn Frame.size(self) -> Int { header_size + @payload.size }
+
+pub fn Frame.encode(self) -> List<u8> {
+  checked = concat([u64(@stamp).le_bytes(), u64(@payload.size).le_bytes(), @payload])
+  concat([crc.crc32(0, checked).le_bytes(), checked])
+}
+
+// Reads the frame at the start of `stored`, or returns none if it isn't whole.
+pub fn decode(stored: [u8]) -> Frame? {
+  checksum = try stored.le32(0)
+  stamp = try Size.of(try stored.le64(4))
+  payload_size = try Size.of(try stored.le64(12))
+  end = header_size + payload_size
+  if crc.crc32(0, try stored.slice(4, end)) != checksum { return none }
+  Frame { stamp, payload: stored[header_size..end] }
+}

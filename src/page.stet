@@ -1,0 +1,59 @@
+// What a page can hold, and how much of it.
+import bytes { Bytes }
+import ./node { Node }
+
+pub type PageId = Size
+pub type Leaf = Node<Text>
+
+// Each entry has a child, and the low key of that child's range.
+pub type Branch = Node<PageId>
+
+pub const header_id = 0
+
+pub data Header { root: PageId, page_count: Size, first_free: PageId? = none }
+
+pub type Page = header(Header) | leaf(Leaf) | branch(Branch) | free(next: PageId?)
+
+pub Page is Bytes { is_saved = true }
+
+pub type PageSize = Int
+  where 256 <= it <= 65_536 and (it & (it - 1)) == 0, "must be a power of two from 256 to 65536"
+
+// These are upper bounds on the bytes that framing and encoding add to the keys and the values.
+const page_overhead = 64
+const entry_overhead = 6
+const child_overhead = 12
+
+pub data Layout { page_size: PageSize }
+
+pub fn Layout.max_key_size(self) -> Int { @page_size / 16 }
+
+// The room for entries. Space is set aside for the two ends of the page's range, so that a split or
+// a merge can change those freely.
+pub fn Layout.capacity(self) -> Int { @page_size - page_overhead - 2 * @max_key_size() }
+
+// The limit for a key and its value together. Any two entries fit on a page, so splitting always
+// makes room in the end.
+pub fn Layout.max_entry_size(self) -> Int { @capacity() / 2 - entry_overhead }
+
+// The bytes that the key takes on a leaf. A key without a value takes none.
+pub fn entry_space(key: Str, value: Str?) -> Int {
+  if value is some(text) { key.size + text.size + entry_overhead } else { 0 }
+}
+
+pub fn leaf_space(leaf: Leaf) -> Int {
+  leaf.entries.sum(entry => entry_space(entry.key, entry.value))
+}
+
+// Whether the leaf would still fit on its page if the key had this value.
+pub fn Layout.fits(self, leaf: Leaf, key: Str, value: Str?) -> Bool {
+  leaf_space(leaf) - entry_space(key, leaf.get(key)) + entry_space(key, value) <= @capacity()
+}
+
+fn branch_space(branch: Branch) -> Int {
+  branch.entries.sum(entry => entry.key.size + child_overhead)
+}
+
+pub fn Layout.has_room_for_child(self, branch: Branch) -> Bool {
+  branch_space(branch) + @max_key_size() + child_overhead <= @capacity()
+}

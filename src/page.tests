@@ -1,0 +1,49 @@
+import ./frame { Frame }
+
+// Returns an empty node whose range has the longest keys at both ends, and covers "b" and more.
+fn with_longest_range<V: Copy + Equal>(layout: Layout, value: V) -> Node<V> {
+  low = "a".repeat(layout.max_key_size())
+  var node = Node.new<V>()
+  for key in ["A", low, "c".repeat(layout.max_key_size())] { node.set(key, value) }
+  var middle = node.split().1.split().0
+  middle.set(low, none)
+  middle
+}
+
+fn stored_size(page: Page) -> Int { Frame { stamp: 1, payload: bytes.encode(page) }.size() }
+
+test "a full leaf can be stored in a page" {
+  layout = Layout { page_size: each(256, 4096, 65_536) }
+  key_size = each(5, layout.max_key_size())
+  value = "v".repeat(each(0, 24, layout.max_entry_size() - key_size))
+  var leaf = with_longest_range<Text>(layout, "")
+  loop {
+    key = "b{leaf.entries.size.zero_pad(4)}".pad_end(key_size, 'x')
+    if not layout.fits(leaf, key, value) { break }
+    leaf.set(key, value)
+  }
+
+  expect leaf.entries.size >= 2
+  expect stored_size(:leaf(leaf)) <= layout.page_size
+}
+
+test "a full branch can be stored in a page" {
+  layout = Layout { page_size: each(256, 4096, 65_536) }
+  key_size = each(5, layout.max_key_size())
+  var branch = with_longest_range<PageId>(layout, 0)
+  while layout.has_room_for_child(branch) {
+    branch.set("b{branch.entries.size.zero_pad(4)}".pad_end(key_size, 'x'), 1 << 56)
+  }
+
+  expect branch.entries.size >= 4
+  expect stored_size(:branch(branch)) <= layout.page_size
+}
+
+test "a value may grow into the last free byte, and no further" {
+  layout = Layout { page_size: 256 }
+  var leaf = Node.new<Text>()
+  leaf.set("a", "v".repeat(73))
+  leaf.set("b", "short")
+  expect layout.fits(leaf, "b", "v".repeat(73))
+  expect not layout.fits(leaf, "b", "v".repeat(74))
+}
