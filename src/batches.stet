@@ -1,0 +1,78 @@
+// The open batches (transactions), what it takes to undo them, and the keys that they hold. A
+// worker has one batch open at most, so its name identifies the batch.
+import bytes { Bytes }
+import ./page { PageId }
+
+// A change to one key. `page` is where the key was at the time, and `before` is its value until
+// then, or none if it was absent.
+pub data Change { key: Text, before: Text?, page: PageId }
+
+// The newest `undone` of the changes have been rolled back.
+pub data Batch { changes: List<Change> = [], undone: Size = 0 } where undone <= changes.size
+
+pub fn Batch.left_to_undo(self) -> Size { @changes.size - @undone }
+
+pub type Batches { pub readonly open: Map<Text, Batch>, owners: Map<Text, Text> }
+  // A batch holds every key that it has changed.
+  // allow(slow-guard): the loops visit each change once.
+  claim every worker, batch in @open {
+    every change in batch.changes { @owners.get(change.key) == worker }
+  }
+
+pub Batches is Bytes
+
+// Whichever batch is rolled back, it has no key to undo that another open batch has changed.
+pub proof fn no_key_is_shared(batches: Batches, first: Text, second: Text) {
+  require first != second and batches.open.has(first) and batches.open.has(second)
+  claim every mine in batches.open[first].changes {
+    every theirs in batches.open[second].changes { mine.key != theirs.key }
+  }
+}
+
+pub fn Batches.new() -> Batches { Batches { open: Map(), owners: Map() } }
+
+// Returns the worker that holds the key, unless it's free or is this worker's own.
+pub fn Batches.rival(self, worker: Str, key: Str) -> Str? {
+  from self
+
+  owner = try @owners.get(key)
+  if owner == worker { none } else { owner }
+}
+
+pub fn Batches.begin(edit self, worker: Str) {
+  require not @open.has(worker)
+
+  @open[worker] = Batch {}
+}
+
+pub fn Batches.add_change(edit self, worker: Str, take change: Change) {
+  require @open.has(worker) and @open[worker].undone == 0
+  require @rival(worker, change.key) is none
+
+  @owners[change.key] = worker
+  @open[worker].changes.push(change)
+}
+
+// Returns the newest change that hasn't been rolled back.
+pub fn Batches.next_to_undo(self, worker: Str) -> Change? {
+  require @open.has(worker)
+  claim if result is some(change) { @open[worker].changes.has(change) }
+  claim (result is none) == (@open[worker].undone == @open[worker].changes.size)
+
+  batch = @open[worker]
+  batch.changes.get(batch.left_to_undo() - 1)
+}
+
+pub fn Batches.mark_undone(edit self, worker: Str) {
+  require @open.has(worker)
+
+  @open[worker].undone += 1
+}
+
+// Ends the batch, and frees its keys.
+pub fn Batches.finish(edit self, worker: Str) {
+  require @open.has(worker)
+
+  batch = @open.swap_remove(worker) else panic("the batch is open")
+  for change in batch.changes { _ = @owners.swap_remove(change.key) }
+}
