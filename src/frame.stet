@@ -13,10 +13,13 @@ pub fn Frame.encode(self) -> List<u8> {
   concat([crc.crc32(0, checked).le_bytes(), checked])
 }
 
+// Returns the stamp that a frame here would have, without the cost of checking that there is one.
+pub fn peek_stamp(stored: [u8]) -> Size? { Size.of(try stored.le64(4)) }
+
 // Reads the frame at the start of `stored`, or returns none if it isn't whole.
 pub fn decode(stored: [u8]) -> Frame? {
   checksum = try stored.le32(0)
-  stamp = try Size.of(try stored.le64(4))
+  stamp = try peek_stamp(stored)
   payload_size = try Size.of(try stored.le64(12))
   end = header_size + payload_size
   if crc.crc32(0, try stored.slice(4, end)) != checksum { return none }

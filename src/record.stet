@@ -1,0 +1,33 @@
+// What the log holds. Every change to a page or to a batch is one of these records.
+import bytes { Bytes }
+import ./batches { Batches, Change }
+import ./page { Layout, Page, PageId }
+
+// Starts each log. The first `page_count` pages were safely in the page file at that time.
+pub data Checkpoint { layout: Layout, page_count: Size, batches: Batches }
+
+pub data Image { id: PageId, page: Page }
+
+// The two sides of a split or a merge. The keys from `separator` on move between them.
+pub data Siblings { left: PageId, right: PageId, separator: Text }
+
+pub type Action = create | split(Siblings) | merge(Siblings)
+
+// Gives a key on a leaf a value, or removes it.
+pub data Write { page: PageId, key: Text, value: Text? }
+
+pub type Record =
+  | checkpoint(Checkpoint)
+  // A leaf as it was before its first change since the checkpoint, in case its next write is torn.
+  | image(Image)
+  // A change to the tree's shape, with every page that it touches. Being one record, it's never
+  // half done, and since it names no worker, no rollback can reach it.
+  | action(Action, List<Image>)
+  | begin(worker: Text)
+  | update(worker: Text, Change, after: Text?)
+  // Takes back the batch's newest remaining update. It's redone after a crash, but never undone.
+  | undo(worker: Text, Write)
+  | commit(worker: Text)
+  | rolled_back(worker: Text)
+
+pub Record is Bytes { is_saved = true }

@@ -1,0 +1,123 @@
+// The write-ahead log. Each sync adds one frame, which is stamped with its first record's number.
+// So a crash can tear only the last frame, and a bad frame with a good one after it is damage.
+import bytes
+import io
+import ./damage { Damage }
+import ./frame { Frame }
+import ./record { Checkpoint, Record }
+
+// A log sequence number. Records are numbered from 1, and the count goes on from log to log.
+pub type Lsn = Size
+
+pub data Logged { lsn: Lsn, record: Record }
+
+// What a log held when it was opened. `records` are those after the checkpoint, and `torn_size` is
+// the number of bytes that an unfinished write left at the end.
+pub data History {
+  checkpoint: Checkpoint,
+  checkpoint_lsn: Lsn,
+  records: List<Logged>,
+  torn_size: Size,
+}
+
+// A run adds only to a file that it has saved itself. An earlier run's may have a torn end, or
+// bytes that read back though their sync failed, so its whole frames are `unsaved` until copied.
+type Storage = unsaved(frames: List<u8>) | saved(io.File)
+
+pub type Wal {
+  path: Path,
+  storage: Storage = :unsaved([]),
+  buffer: List<u8> = [],  // the records of the next frame
+  buffer_lsn: Lsn = 1,    // the number of the first of those
+  pub readonly next_lsn: Lsn = 1,
+  pub readonly synced_below: Lsn = 0,  // every record before this one is on the disk
+  pub readonly growth: Size = 0,       // the bytes added since the checkpoint
+  pub readonly checkpoint_size: Size = 0,
+}
+
+// Returns a log that has no file until its first sync.
+pub fn Wal.new(path: Path, take checkpoint: Checkpoint) -> Wal {
+  var wal = Wal { path }
+  wal.start_over(checkpoint)
+  wal
+}
+
+pub fn open(path: Path) -> (Wal, History) {
+  var stored = io.read(path)
+  history = parse(stored)
+  stored.truncate(stored.size - history.torn_size)
+  next_lsn = history.checkpoint_lsn + 1 + history.records.size
+  (Wal { path, storage: :unsaved(stored), buffer_lsn: next_lsn, next_lsn }, history)
+}
+
+// Adds a record in memory. A crash loses it unless it has been synced.
+pub fn Wal.append(edit self, record: Record) -> Lsn {
+  start = @buffer.size
+  bytes.encode_to(record, edit @buffer)
+  @growth += @buffer.size - start
+  @next_lsn += 1
+  @next_lsn - 1
+}
+
+// Drops every record. The next sync replaces the file, all at once.
+pub fn Wal.start_over(edit self, take checkpoint: Checkpoint) {
+  @storage = :unsaved([])
+  @buffer = bytes.encode(Record.checkpoint(checkpoint))
+  @buffer_lsn = @next_lsn
+  @next_lsn += 1
+  @growth = 0
+  @checkpoint_size = @buffer.size
+}
+
+pub fn Wal.sync(edit self) {
+  claim @next_lsn == old @next_lsn
+  claim if succeeds { @synced_below == @next_lsn }
+  claim if @synced_below != old @synced_below { io.File.sync returned _ or io.save returned _ }
+
+  if @synced_below == @next_lsn { return }
+  framed = Frame { stamp: @buffer_lsn, payload: @buffer }.encode()
+  match @storage {
+    :saved(file) => {
+      file.add(framed)
+      file.sync()
+    }
+    :unsaved(frames) => {
+      io.save(@path, frames + framed)
+      @storage = :saved(io.open_to_write(@path))
+    }
+  }
+
+  @buffer.clear()
+  @buffer_lsn = @next_lsn
+  @synced_below = @next_lsn
+}
+
+fn parse(stored: [u8]) -> History {
+  first = frame.decode(stored) else fail Damage.log(0)
+  var records = List<Logged>(), end = 0
+  while frame.decode(stored[end..]) is some(next) and next.stamp == first.stamp + records.size {
+    var at = 0
+    while at < next.payload.size {
+      record = bytes.try_decode_at<Record>(next.payload, edit at) else fail Damage.log(end)
+      records.push(Logged { lsn: first.stamp + records.size, record })
+    }
+
+    end += next.size()
+  }
+
+  if has_later_frame(stored[end..], first.stamp + records.size) { fail Damage.log(end) }
+  if records.is_empty() { fail Damage.log(0) }
+  :checkpoint(checkpoint) = records.remove(0).record else fail Damage.log(0)
+  History { checkpoint, checkpoint_lsn: first.stamp, records, torn_size: stored.size - end }
+}
+
+// A frame with a lower stamp doesn't count, since a power cut can expose an old log's blocks.
+fn has_later_frame(rest: [u8], next_lsn: Lsn) -> Bool {
+  for at in 0..rest.size {
+    stamp = frame.peek_stamp(rest[at..]) else continue
+    is_plausible = next_lsn <= stamp <= next_lsn + at
+    if is_plausible and frame.decode(rest[at..]) is not none { return true }
+  }
+
+  false
+}
