@@ -12,7 +12,8 @@ pub const header_id = 0
 
 pub data Header { root: PageId, page_count: Size, first_free: PageId? = none }
 
-pub type Page = header(Header) | leaf(Leaf) | branch(Branch) | free(next: PageId?)
+// The nodes are frozen so that the cache can hand a page out without copying it.
+pub type Page = header(Header) | leaf(Frozen<Leaf>) | branch(Frozen<Branch>) | free(next: PageId?)
 
 pub Page is Bytes { is_saved = true }
 

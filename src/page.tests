@@ -24,7 +24,7 @@ test "a full leaf can be stored in a page" {
   }
 
   expect leaf.entries.size >= 2
-  expect stored_size(:leaf(leaf)) <= layout.page_size
+  expect stored_size(:leaf(Frozen.of(leaf))) <= layout.page_size
 }
 
 test "a full branch can be stored in a page" {
@@ -36,7 +36,7 @@ test "a full branch can be stored in a page" {
   }
 
   expect branch.entries.size >= 4
-  expect stored_size(:branch(branch)) <= layout.page_size
+  expect stored_size(:branch(Frozen.of(branch))) <= layout.page_size
 }
 
 test "a value may grow into the last free byte, and no further" {

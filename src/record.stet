@@ -31,3 +31,21 @@ pub type Record =
   | rolled_back(worker: Text)
 
 pub Record is Bytes { is_saved = true }
+
+// Returns the pages that the record replaces.
+pub fn Record.images(self) -> List<Image> {
+  match self {
+    :image(image) => [image]
+    :action(_, images) => images
+    :checkpoint(_) | :begin(_) | :update(_, _, _) | :undo(_, _) | :commit(_) | :rolled_back(_) => []
+  }
+}
+
+// Returns the record's change to a single key, if it makes one.
+pub fn Record.write(self) -> Write? {
+  match self {
+    :update(_, change, after) => Write { page: change.page, key: change.key, value: after }
+    :undo(_, write) => write
+    :checkpoint(_) | :image(_) | :action(_, _) | :begin(_) | :commit(_) | :rolled_back(_) => none
+  }
+}

@@ -1,0 +1,156 @@
+// The page file, its cache and its log. Pages change only by logged records. A changed page may be
+// written at any time, even with uncommitted entries on it, but never before those records are.
+import bytes
+import io
+import lru { Lru }
+import ./batches { Batches }
+import ./damage { Damage }
+import ./frame { Frame }
+import ./node { Node }
+import ./page { Branch, Header, Layout, Leaf, Page, PageId, header_id }
+import ./record { Checkpoint, Image, Record }
+import ./wal { History, Lsn, Wal }
+
+pub type CachePages = Int where it >= 1
+
+// `dirty_lsn` is the page's latest record, or none if the file has the page as it is here.
+type Cached { page: Page, dirty_lsn: Lsn? }
+
+pub type Pager {
+  pub readonly layout: Layout,
+  pub readonly wal: Wal,
+  file: io.File,
+  cache: Lru<PageId, Cached>,
+  imaged: Set<PageId> = Set(),  // the pages that the log holds in full
+}
+
+pub fn log_path(folder: Path) -> Path { "{folder}/log" }
+fn pages_path(folder: Path) -> Path { "{folder}/pages" }
+
+// Saves the log of an empty tree. Its first recovery makes the page file.
+pub fn create(folder: Path, layout: Layout) {
+  if io.exists(log_path(folder)) or io.exists(pages_path(folder)) { fail io.error(folder, :exists) }
+  var log = Wal.new(log_path(folder), Checkpoint { layout, page_count: 0, batches: Batches.new() })
+  header = Image { id: header_id, page: :header(Header { root: 1, page_count: 2 }) }
+  _ = log.append(:action(:create, [header, Image { id: 1, page: :leaf(Frozen.of(Node.new())) }]))
+  log.sync()
+}
+
+// The caller has to apply the history's records before it reads a page.
+pub fn open(folder: Path, cache_pages: CachePages) -> (Pager, History) {
+  (log, history) = wal.open(log_path(folder))
+  layout = history.checkpoint.layout
+  file = io.open_to_write(pages_path(folder))
+
+  // The log has all the newer pages. They're cut off and not written over, because a new block
+  // whose first sync failed may never reach the disk.
+  saved_pages = history.checkpoint.page_count
+  if file.size().ceil_div(layout.page_size) > saved_pages {
+    file.resize(saved_pages * layout.page_size)
+  }
+
+  (Pager { layout, wal: log, file, cache: Lru.new(cache_pages, max_weight: 0) }, history)
+}
+
+pub fn Pager.page(edit self, id: PageId) -> Page { @cached(id).page }
+
+pub fn Pager.header(edit self) -> Header {
+  :header(header) = @page(header_id) else fail Damage.page(header_id)
+  header
+}
+
+pub fn Pager.leaf(edit self, id: PageId) -> Frozen<Leaf> {
+  :leaf(leaf) = @page(id) else fail Damage.page(id)
+  leaf
+}
+
+pub fn Pager.branch(edit self, id: PageId) -> Frozen<Branch> {
+  :branch(branch) = @page(id) else fail Damage.page(id)
+  branch
+}
+
+// Logs a record, and makes its change to the pages.
+pub fn Pager.log(edit self, record: Record) {
+  if record.write() is some(write) and not @imaged.has(write.page) {
+    image = Image { id: write.page, page: @page(write.page) }
+    @log(:image(image))
+  }
+
+  lsn = @wal.append(record)
+  @apply(lsn, record)
+}
+
+// A page's first record in the log holds all of it. So redo can apply every record again, and
+// never depends on what a crash left in the page file.
+pub fn Pager.apply(edit self, lsn: Lsn, record: Record) {
+  for image in record.images() {
+    @imaged.add(image.id)
+    @keep(image.id, Cached { page: image.page, dirty_lsn: lsn })
+  }
+
+  write = record.write() else return
+  edit cached = @cached(write.page)
+  if edit cached.page is :leaf(leaf) {
+    leaf.edit_value(node => node.set(write.key, write.value))
+    cached.dirty_lsn = lsn
+  } else {
+    fail Damage.page(write.page)
+  }
+}
+
+pub fn Pager.sync_log(edit self) { @wal.sync() }
+
+// Syncs the log, and then writes and syncs every changed page.
+pub fn Pager.flush(edit self) {
+  @wal.sync()
+  for index in 0..@cache.size() {
+    entry = @cache.entries[index]
+    if entry.value.dirty_lsn is none { continue }
+    @write_page(entry.key, entry.value)
+    @cache.value(index).dirty_lsn = none
+  }
+
+  @file.sync()
+}
+
+// Saves every page, and starts a new log with just what the open batches need.
+pub fn Pager.checkpoint(edit self, batches: Batches) {
+  page_count = @header().page_count
+  @flush()
+  @wal.start_over(Checkpoint { layout: @layout, page_count, batches })
+  @wal.sync()
+  @imaged = Set()
+}
+
+fn Pager.cached(edit self, id: PageId) -> edit Cached fails Damage | io.Error {
+  if @cache.peek_index(id) is none { @keep(id, Cached { page: @read_page(id), dirty_lsn: none }) }
+  @cache.lookup(id) else panic("the page has just been cached")
+}
+
+fn Pager.keep(edit self, id: PageId, take cached: Cached) {
+  if @cache.peek_index(id) is none and @cache.size() == @cache.max_entries { @evict() }
+  _ = @cache.put(id, cached, weight: 0)
+}
+
+fn Pager.evict(edit self) {
+  (id, cached) = @cache.pop_oldest() else panic("a full cache has a page")
+  lsn = cached.dirty_lsn else return
+  if lsn >= @wal.synced_below { @wal.sync() }
+  @write_page(id, cached)
+}
+
+fn Pager.read_page(self, id: PageId) -> Page {
+  stored = @file.read_exact(id * @layout.page_size, @layout.page_size) else fail Damage.page(id)
+  framed = frame.decode(stored) else fail Damage.page(id)
+  if framed.stamp != id { fail Damage.page(id) }
+  bytes.try_decode<Page>(framed.payload) else fail Damage.page(id)
+}
+
+fn Pager.write_page(self, id: PageId, cached: Cached) {
+  require cached.dirty_lsn is some(lsn) and lsn < @wal.synced_below
+
+  var stored = Frame { stamp: id, payload: bytes.encode(cached.page) }.encode()
+  if stored.size > @layout.page_size { panic("a page holds no more than its capacity") }
+  stored.grow_to(@layout.page_size, 0)
+  @file.write_at(id * @layout.page_size, stored)
+}

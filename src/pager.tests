@@ -1,0 +1,51 @@
+import system { FakeDisk }
+import ./batches { Change }
+
+with Fs, Disk, FileInfo, FileControl = FakeDisk.new()
+
+fn reopened(cache_pages: CachePages = 8) -> Pager {
+  var (pager, history) = open(".", cache_pages)
+  for logged in history.records { pager.apply(logged.lsn, logged.record) }
+  pager
+}
+
+// Returns a pager that has changed a key since its checkpoint.
+fn with_one_update(cache_pages: CachePages = 8) -> Pager {
+  create(".", Layout { page_size: 256 })
+  var pager = reopened(cache_pages)
+  pager.checkpoint(Batches.new())
+  pager.log(:update("ann", Change { key: "a", before: none, page: 1 }, "report"))
+  pager
+}
+
+test "a page that's evicted has its log synced first" {
+  var pager = with_one_update(cache_pages: 1)
+  _ = pager.header()
+  Disk.restart(each(0..10))
+  pager = reopened()
+  expect pager.leaf(1).get("a") == "report"
+}
+
+test "redo repairs a torn page" {
+  var pager = with_one_update()
+  pager.flush()
+  io.open_to_write("pages").write_at(256 + 30, "torn")
+  pager = reopened()
+  expect pager.leaf(1).get("a") == "report"
+}
+
+test "a page that's damaged, misplaced or missing is reported" {
+  var pager = with_one_update()
+  pager.checkpoint(Batches.new())
+  stored = io.read("pages")
+  header = stored[..256]
+  io.save("pages", header + each(List.filled(256, u8(1)), copy header, List<u8>()))
+  pager = reopened()
+  expect pager.page(1) fails Damage.page(1)
+}
+
+test "a tree isn't created over another, even one that has lost its log" {
+  _ = with_one_update()
+  if each(false, true) { io.remove("log") }
+  expect create(".", Layout { page_size: 256 }) fails io.Error { reason: :exists, .. }
+}
