@@ -46,6 +46,14 @@ pub fn Node.get(self, key: Str) -> read V? {
   if entry.key == key { entry.value } else { none }
 }
 
+// Returns the value of the last entry whose key isn't above this one.
+pub fn Node.value_at_or_before(self, key: Str) -> read V? {
+  from self
+
+  entry = try @entries.get(@entries.partition_point(each => each.key <= key) - 1)
+  entry.value
+}
+
 // Gives the key this value, or removes the key if the value is none.
 pub fn Node.set<V: Equal>(edit self, key: Str, take value: V?) {
   require @range.covers(key)

@@ -17,6 +17,29 @@ pub type Page = header(Header) | leaf(Frozen<Leaf>) | branch(Frozen<Branch>) | f
 
 pub Page is Bytes { is_saved = true }
 
+pub fn Page.covers(self, key: Str) -> Bool {
+  match self {
+    :leaf(leaf) => leaf.range.covers(key)
+    :branch(branch) => branch.range.covers(key)
+    :header(_) | :free(_) => false
+  }
+}
+
+// Returns the two halves and the key between them, or none if the page hasn't two entries.
+pub fn Page.split(self) -> (Page, Text, Page)? {
+  match self {
+    :leaf(leaf) if leaf.entries.size >= 2 => {
+      (left, right) = leaf.split()
+      (Page.leaf(Frozen.of(left)), right.range.low, Page.leaf(Frozen.of(right)))
+    }
+    :branch(branch) if branch.entries.size >= 2 => {
+      (left, right) = branch.split()
+      (Page.branch(Frozen.of(left)), right.range.low, Page.branch(Frozen.of(right)))
+    }
+    else => none
+  }
+}
+
 pub type PageSize = Int
   where 256 <= it <= 65_536 and (it & (it - 1)) == 0, "must be a power of two from 256 to 65536"
 

@@ -70,14 +70,15 @@ pub fn Pager.branch(edit self, id: PageId) -> Frozen<Branch> {
 }
 
 // Logs a record, and makes its change to the pages.
-pub fn Pager.log(edit self, record: Record) {
+pub fn Pager.log(edit self, record: Record) -> Lsn {
   if record.write() is some(write) and not @imaged.has(write.page) {
     image = Image { id: write.page, page: @page(write.page) }
-    @log(:image(image))
+    _ = @log(:image(image))
   }
 
   lsn = @wal.append(record)
   @apply(lsn, record)
+  lsn
 }
 
 // A page's first record in the log holds all of it. So redo can apply every record again, and

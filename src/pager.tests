@@ -14,7 +14,7 @@ fn with_one_update(cache_pages: CachePages = 8) -> Pager {
   create(".", Layout { page_size: 256 })
   var pager = reopened(cache_pages)
   pager.checkpoint(Batches.new())
-  pager.log(:update("ann", Change { key: "a", before: none, page: 1 }, "report"))
+  _ = pager.log(:update("ann", Change { key: "a", before: none, page: 1 }, "report"))
   pager
 }
 

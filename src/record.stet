@@ -13,6 +13,16 @@ pub data Siblings { left: PageId, right: PageId, separator: Text }
 
 pub type Action = create | split(Siblings) | merge(Siblings)
 
+pub fn Action.description(self) -> Text {
+  match self {
+    :create => "create an empty tree"
+    :split(pages) =>
+      "split page {pages.left}: keys from {pages.separator} move to page {pages.right}"
+    :merge(pages) =>
+      "merge page {pages.right}: keys from {pages.separator} move to page {pages.left}"
+  }
+}
+
 // Gives a key on a leaf a value, or removes it.
 pub data Write { page: PageId, key: Text, value: Text? }
 

@@ -1,0 +1,105 @@
+// The B+ tree. Each change to its shape is logged as one action, which leaves a whole, valid tree.
+import ./damage { Damage }
+import ./node { KeyRange, Node }
+import ./page { Branch, Header, Leaf, PageId, header_id }
+import ./pager { Pager }
+import ./record { Action, Image, Siblings }
+import ./trace { Trace }
+
+// Returns the pages from the root down to the key's leaf.
+fn path_to(edit pager: Pager, key: Str) -> List<PageId> {
+  var path = List<PageId>(), id = pager.header().root
+  loop {
+    page = pager.page(id)
+    if path.has(id) or not page.covers(key) { fail Damage.page(id) }
+    path.push(id)
+    :branch(branch) = page else return path
+    id = branch.value_at_or_before(key) else fail Damage.page(id)
+  }
+}
+
+fn find_leaf(edit pager: Pager, key: Str) -> Frozen<Leaf> {
+  path = path_to(edit pager, key)
+  pager.leaf(path[path.size - 1])
+}
+
+pub fn get(edit pager: Pager, key: Str) -> Text? {
+  leaf = find_leaf(edit pager, key)
+  leaf.get(key)
+}
+
+// Visits each key in the range, in order, with its value.
+pub fn scan(edit pager: Pager, range: KeyRange, visit: fn(Str, Str)) {
+  var next = range.low
+  while range.covers(next) {
+    leaf = find_leaf(edit pager, next)
+    for entry in leaf.entries {
+      if range.covers(entry.key) { visit(entry.key, entry.value) }
+    }
+
+    next = leaf.range.high else return
+  }
+}
+
+// Returns the key's leaf, after any splits that it takes for the value to fit there.
+pub fn make_room(edit pager: Pager, key: Str, value: Str?) -> PageId {
+  loop {
+    path = path_to(edit pager, key)
+    id = path[path.size - 1]
+    leaf = pager.leaf(id)
+    if pager.layout.fits(leaf, key, value) { return id }
+    split(edit pager, path[..splittable_depth(edit pager, path) + 1])
+  }
+}
+
+// A page can split only if its parent has room for another child, so full ancestors go first.
+fn splittable_depth(edit pager: Pager, path: [PageId]) -> Size {
+  for depth in reverse 1..path.size {
+    parent = pager.branch(path[depth - 1])
+    if pager.layout.has_room_for_child(parent) { return depth }
+  }
+
+  0
+}
+
+// Moves the upper half of the path's last page to a new page.
+fn split(edit pager: Pager, path: [PageId]) {
+  var header = pager.header()
+  left = path[path.size - 1]
+  right = allocate(edit pager, edit header)
+  (left_page, separator, right_page) = pager.page(left).split() else fail Damage.page(left)
+
+  var (parent_id, parent) = parent_for_split(edit pager, edit header, path)
+  parent.set(separator, right)
+  log_action(edit pager, :split(Siblings { left, right, separator }), [
+    Image { id: left, page: left_page },
+    Image { id: right, page: right_page },
+    Image { id: parent_id, page: :branch(Frozen.of(parent)) },
+    Image { id: header_id, page: :header(header) },
+  ])
+}
+
+// Returns the parent of the path's last page. If that page is the root, the tree grows a level.
+fn parent_for_split(edit pager: Pager, edit header: Header, path: [PageId]) -> (PageId, Branch) {
+  if path.get(path.size - 2) is some(id) { return (id, pager.branch(id).value) }
+  var root = Node.new<PageId>()
+  root.set("", header.root)
+  header.root = allocate(edit pager, edit header)
+  (header.root, root)
+}
+
+fn allocate(edit pager: Pager, edit header: Header) -> PageId {
+  if header.first_free is some(id) {
+    :free(next) = pager.page(id) else fail Damage.page(id)
+    header.first_free = next
+    return id
+  }
+
+  header.page_count += 1
+  header.page_count - 1
+}
+
+fn log_action(edit pager: Pager, action: Action, take images: List<Image>) {
+  lsn = pager.log(:action(action, images))
+  Trace.note(:action(lsn, action))
+}

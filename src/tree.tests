@@ -1,0 +1,63 @@
+import random
+import system { FakeDisk }
+import ./batches { Change }
+import ./helpers { Transcript }
+import ./page { Layout }
+import ./survey { Summary }
+
+with Trace = Transcript {}, Fs, Disk, FileInfo, FileControl = FakeDisk.new()
+
+fn empty_tree() -> Pager {
+  pager.create(".", Layout { page_size: 256 })
+  var (pages, history) = pager.open(".", 1000)
+  for logged in history.records { pages.apply(logged.lsn, logged.record) }
+  pages
+}
+
+fn set(edit pages: Pager, key: Str, value: Str?) {
+  page = make_room(edit pages, key, value)
+  _ = pages.log(:update("ann", Change { key, before: none, page }, value))
+}
+
+fn keys_in(edit pages: Pager, range: KeyRange) -> List<Text> {
+  var keys = List<Text>()
+  scan(edit pages, range, (key, _) => keys.push(key))
+  keys
+}
+
+fn summary(edit pages: Pager) -> Summary {
+  survey.walk(edit pages, (_, _) => {})
+}
+
+fn shuffled_keys(seed: Int) -> List<Text> {
+  var keys = List.filled_by(120, number => number.zero_pad(16)), rng = random.new(seed)
+  rng.shuffle(edit keys)
+  keys
+}
+
+test "a full leaf splits, and the tree grows a root" {
+  var pages = empty_tree()
+  for key in ["a", "b", "c"] { set(edit pages, key, "v".repeat(73)) }
+  expect Trace.lines == ["split page 1: keys from b move to page 2 (finished action, record 5)"]
+  expect summary(edit pages) == Summary { entries: 3, leaves: 2, branches: 1, height: 2 }
+  expect keys_in(edit pages, KeyRange { low: "aa", high: "c" }) == ["b"]
+  expect keys_in(edit pages, KeyRange { low: "c", high: "a" }).is_empty()
+}
+
+test "every key is found, in order, after branches have split" (seed: Int) {
+  var pages = empty_tree()
+  keys = shuffled_keys(seed)
+  for at, key in keys { set(edit pages, key, "v".repeat(at % 59)) }
+  expect summary(edit pages).height >= 3
+  expect keys_in(edit pages, KeyRange {}) == keys.sorted()
+  for at, key in keys { expect get(edit pages, key) == "v".repeat(at % 59) }
+}
+
+test "a page that doesn't suit its place in the tree is reported" {
+  var pages = empty_tree()
+  for key in ["a", "b", "c"] { set(edit pages, key, "v".repeat(73)) }
+  misplaced = pages.page(each(0, 1, 3))
+  _ = pages.log(:image(Image { id: 2, page: misplaced }))
+  expect summary(edit pages) fails Damage.page(2)
+  expect get(edit pages, "c") fails Damage.page(2)
+}
