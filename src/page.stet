@@ -81,3 +81,27 @@ fn branch_space(branch: Branch) -> Int {
 pub fn Layout.has_room_for_child(self, branch: Branch) -> Bool {
   branch_space(branch) + @max_key_size() + child_overhead <= @capacity()
 }
+
+// Whether the page is less than a quarter full, and so is worth merging.
+pub fn Layout.is_sparse(self, page: Page) -> Bool {
+  match page {
+    :leaf(leaf) => leaf_space(leaf) < @capacity() / 4
+    :branch(branch) => branch_space(branch) < @capacity() / 4
+    :header(_) | :free(_) => false
+  }
+}
+
+// Returns one page with the entries of both, or none unless they're neighbors that fit together.
+pub fn Layout.merged(self, left: Page, right: Page) -> Page? {
+  match (left, right) {
+    (:leaf(low), :leaf(high)) if low.range.high == high.range.low => {
+      if leaf_space(low) + leaf_space(high) > @capacity() { return none }
+      Page.leaf(Frozen.of(low.merge(high)))
+    }
+    (:branch(low), :branch(high)) if low.range.high == high.range.low => {
+      if branch_space(low) + branch_space(high) > @capacity() { return none }
+      Page.branch(Frozen.of(low.merge(high)))
+    }
+    else => none
+  }
+}

@@ -1,7 +1,7 @@
 // The B+ tree. Each change to its shape is logged as one action, which leaves a whole, valid tree.
 import ./damage { Damage }
 import ./node { KeyRange, Node }
-import ./page { Branch, Header, Leaf, PageId, header_id }
+import ./page { Branch, Header, Leaf, Page, PageId, header_id }
 import ./pager { Pager }
 import ./record { Action, Image, Siblings }
 import ./trace { Trace }
@@ -86,6 +86,75 @@ fn parent_for_split(edit pager: Pager, edit header: Header, path: [PageId]) -> (
   root.set("", header.root)
   header.root = allocate(edit pager, edit header)
   (header.root, root)
+}
+
+// Merges the sparse pages on the way to the key with their neighbors, for as long as any fit.
+pub fn merge_sparse(edit pager: Pager, key: Str) {
+  while find_merge(edit pager, key) is some(plan) { merge(edit pager, plan) }
+}
+
+// Merges sparse pages throughout the tree.
+pub fn compact(edit pager: Pager) {
+  var key = ""
+  loop {
+    merge_sparse(edit pager, key)
+    key = find_leaf(edit pager, key).range.high else return
+  }
+}
+
+type MergePlan { parent: PageId, siblings: Siblings, merged: Page }
+
+fn find_merge(edit pager: Pager, key: Str) -> MergePlan? {
+  path = path_to(edit pager, key)
+  for depth in reverse 1..path.size {
+    (parent, id) = (path[depth - 1], path[depth])
+    page = pager.page(id)
+    if not pager.layout.is_sparse(page) { continue }
+    for siblings in pairs_with(pager.branch(parent), id) {
+      (left, right) = (pager.page(siblings.left), pager.page(siblings.right))
+      merged = pager.layout.merged(left, right) else continue
+      return MergePlan { parent, siblings, merged }
+    }
+  }
+
+  none
+}
+
+// Pairs a child with the neighbor on its left, and then with the one on its right.
+fn pairs_with(parent: Branch, child: PageId) -> List<Siblings> {
+  var pairs = List<Siblings>()
+  for at in 1..parent.entries.size {
+    (left, right) = (parent.entries[at - 1].value, parent.entries[at].value)
+    if child == left or child == right {
+      pairs.push(Siblings { left, right, separator: parent.entries[at].key })
+    }
+  }
+
+  pairs
+}
+
+// Frees the page on the right. If that leaves the root with one child, the tree loses a level.
+fn merge(edit pager: Pager, plan: MergePlan) {
+  var header = pager.header(), parent = copy pager.branch(plan.parent).value
+  parent.set(plan.siblings.separator, none)
+  right_image = release(edit header, plan.siblings.right)
+  parent_image = if plan.parent == header.root and parent.entries.size == 1 {
+    header.root = plan.siblings.left
+    release(edit header, plan.parent)
+  } else {
+    Image { id: plan.parent, page: :branch(Frozen.of(parent)) }
+  }
+
+  log_action(edit pager, :merge(plan.siblings), [
+    Image { id: plan.siblings.left, page: plan.merged },
+    right_image,
+    parent_image,
+    Image { id: header_id, page: :header(header) },
+  ])
+}
+
+fn release(edit header: Header, id: PageId) -> Image {
+  Image { id, page: :free(replace(edit header.first_free, id)) }
 }
 
 fn allocate(edit pager: Pager, edit header: Header) -> PageId {

@@ -61,3 +61,38 @@ test "a page that doesn't suit its place in the tree is reported" {
   expect summary(edit pages) fails Damage.page(2)
   expect get(edit pages, "c") fails Damage.page(2)
 }
+
+test "an emptied leaf merges, the root goes, and their pages are used again" {
+  var pages = empty_tree()
+  for key in ["a", "b", "c"] { set(edit pages, key, "v".repeat(73)) }
+  set(edit pages, "a", none)
+  merge_sparse(edit pages, "a")
+  expect Trace.lines[1] == "merge page 2: keys from b move to page 1 (finished action, record 8)"
+  expect summary(edit pages) == Summary { entries: 2, leaves: 1, free_pages: 2, height: 1 }
+
+  set(edit pages, "d", "v")
+  expect summary(edit pages) == Summary { entries: 3, leaves: 2, branches: 1, height: 2 }
+}
+
+test "a sparse leaf stays if its neighbor is too full" {
+  var pages = empty_tree()
+  for key in ["a", "b", "c"] { set(edit pages, key, "v".repeat(73)) }
+  set(edit pages, "a", "")
+  merge_sparse(edit pages, "a")
+  expect summary(edit pages).leaves == 2
+}
+
+test "merges lose no key, and shrink an emptied tree to one leaf" (seed: Int, is_eager: Bool) {
+  var pages = empty_tree(), keys = shuffled_keys(seed)
+  for at, key in keys.sorted() { set(edit pages, key, "v".repeat(at % 59)) }
+  while keys.pop() is some(key) {
+    set(edit pages, key, none)
+    if is_eager { merge_sparse(edit pages, key) }
+    if keys.size % 40 != 0 { continue }
+    if not is_eager { compact(edit pages) }
+    expect summary(edit pages).entries == keys.size
+    expect keys_in(edit pages, KeyRange {}) == keys.sorted()
+  }
+
+  expect summary(edit pages).height == 1
+}
