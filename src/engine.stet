@@ -1,0 +1,155 @@
+// Batches of changes to the shared tree, which commit or roll back as a whole. After any failure
+// but a Refusal, drop the Engine and open it again.
+import io
+import ./batches { Batches, Change }
+import ./node { KeyRange }
+import ./page { Layout, Page }
+import ./pager { CachePages, Pager }
+import ./record { Record, Write }
+import ./survey { Position, Summary }
+import ./trace { Trace }
+import ./tree
+import ./undo
+
+pub const default_cache_pages = 4096
+
+pub data Settings {
+  cache_pages: CachePages = default_cache_pages,
+  checkpoint_bytes: Size = 32 << 20,  // how much the log grows before it's started over
+}
+
+// Why a step wasn't taken. Nothing has changed, and an open batch stays open.
+pub type Refusal =
+  | no_batch
+  | already_open
+  | held_by(worker: Text)
+  | no_such_key
+  | key_too_long(max_size: Int)
+  | entry_too_large(max_size: Int)
+
+pub type Engine { pager: Pager, batches: Batches, checkpoint_bytes: Size, lock: io.Lock }
+
+pub fn create(folder: Path, layout: Layout) {
+  io.make_folders(folder)
+  _lock = io.lock("{folder}/")
+  pager.create(folder, layout)
+}
+
+// Waits until no other Engine has the folder open.
+pub fn open(folder: Path, settings: Settings = Settings {}) -> Engine {
+  lock = io.lock("{folder}/")
+  (pages, history) = pager.open(folder, settings.cache_pages)
+  var engine = Engine {
+    pager: pages,
+    batches: history.checkpoint.batches,
+    checkpoint_bytes: settings.checkpoint_bytes,
+    lock,
+  }
+
+  for logged in history.records {
+    engine.pager.apply(logged.lsn, logged.record)
+    engine.track(logged.record)
+  }
+
+  engine
+}
+
+pub fn Engine.begin(edit self, worker: Str) {
+  if @batches.open.has(worker) { fail Refusal.already_open }
+  @log(:begin(worker))
+}
+
+// Returns the worker's own uncommitted value, or else the committed one. It needs no open batch.
+pub fn Engine.get(edit self, worker: Str, key: Str) -> Text? {
+  if @batches.rival(worker, key) is some(rival) { fail Refusal.held_by(rival) }
+  tree.get(edit @pager, key)
+}
+
+// Gives the key a value, or deletes it if the value is none.
+pub fn Engine.set(edit self, worker: Str, key: Str, value: Str?) {
+  if not @batches.open.has(worker) { fail Refusal.no_batch }
+  if value is some(text) { check_size(@pager.layout, key, text) }
+  before = @get(worker, key)
+  if before is none and value is none { fail Refusal.no_such_key }
+
+  leaf = tree.make_room(edit @pager, key, value)
+  has_shrunk = page.entry_space(key, value) < page.entry_space(key, before)
+  @log(:update(worker, Change { key, before, page: leaf }, value))
+  if has_shrunk { tree.merge_sparse(edit @pager, key) }
+}
+
+fn check_size(layout: Layout, key: Str, value: Str) {
+  if key.size > layout.max_key_size() { fail Refusal.key_too_long(layout.max_key_size()) }
+  if key.size + value.size > layout.max_entry_size() {
+    fail Refusal.entry_too_large(layout.max_entry_size())
+  }
+}
+
+pub fn Engine.commit(edit self, worker: Str) {
+  if not @batches.open.has(worker) { fail Refusal.no_batch }
+  @log(:commit(worker))
+  @pager.sync_log()
+}
+
+// Undoes the batch's changes, newest first. It may split a page to make room, but never merges.
+pub fn Engine.roll_back(edit self, worker: Str) {
+  batch = @batches.open.get(worker) else fail Refusal.no_batch
+  Trace.note(:rollback(worker, batch.left_to_undo(), batch.undone))
+  while @batches.next_to_undo(worker) is some(change) { @undo(worker, change) }
+  @log(:rolled_back(worker))
+}
+
+fn Engine.undo(edit self, worker: Str, change: Change) {
+  original = @pager.page(change.page)
+  var leaf = change.page
+  if undo.obstacle(@pager.layout, original, change) is some(obstacle) {
+    Trace.note(:undo_blocked(worker, change, obstacle))
+    leaf = tree.make_room(edit @pager, change.key, change.before)
+    Trace.note(:undo_by_search(worker, change, leaf))
+  } else {
+    Trace.note(:undo_in_place(worker, change))
+  }
+
+  @log(:undo(worker, Write { page: leaf, key: change.key, value: change.before }))
+}
+
+// Returns the workers that have a batch open, in order of name.
+pub fn Engine.active_workers(self) -> List<Text> { @batches.open.keys().sorted() }
+
+pub fn Engine.scan(edit self, range: KeyRange, visit: fn(Str, Str)) {
+  require @batches.open.is_empty()
+
+  tree.scan(edit @pager, range, visit)
+}
+
+pub fn Engine.survey(edit self, visit: fn(Position, Page)) -> Summary {
+  survey.walk(edit @pager, visit)
+}
+
+pub fn Engine.compact(edit self) { tree.compact(edit @pager) }
+pub fn Engine.flush(edit self) { @pager.flush() }
+
+// Does nothing if nothing has been logged since the last one.
+pub fn Engine.checkpoint(edit self) {
+  if @pager.wal.growth > 0 { @pager.checkpoint(@batches) }
+}
+
+fn Engine.log(edit self, record: Record) {
+  _ = @pager.log(record)
+  @track(record)
+
+  // A checkpoint copies the open batches, so a long batch gets fewer, or it would take quadratic
+  // time.
+  if @pager.wal.growth >= max(@checkpoint_bytes, @pager.wal.checkpoint_size) { @checkpoint() }
+}
+
+// Makes a record's change to the open batches.
+fn Engine.track(edit self, record: Record) {
+  match record {
+    :begin(worker) => @batches.begin(worker)
+    :update(worker, change, _) => @batches.add_change(worker, change)
+    :undo(worker, _) => @batches.mark_undone(worker)
+    :commit(worker) | :rolled_back(worker) => @batches.finish(worker)
+    :checkpoint(_) | :image(_) | :action(_, _) => {}
+  }
+}

@@ -1,0 +1,125 @@
+import system { FakeDisk }
+import ./helpers { Transcript }
+
+with Trace = Transcript {}, Fs, Disk, FileInfo, FileControl = FakeDisk.new()
+
+// With a key of one letter, this fills exactly half a page.
+const half_page = "v".repeat(73)
+
+fn empty_engine() -> Engine {
+  create("db", Layout { page_size: 256 })
+  open("db")
+}
+
+// Opens a batch that gives each of the keys the same value.
+fn Engine.start(edit self, worker: Str, keys: Str, value: Str? = half_page) {
+  @begin(worker)
+  for key in keys.words() { @set(worker, key, value) }
+}
+
+fn Engine.save(edit self, worker: Str, keys: Str, value: Str? = half_page) {
+  @start(worker, keys, value)
+  @commit(worker)
+}
+
+// Lists each leaf's number and keys.
+fn Engine.leaves(edit self) -> Text {
+  var leaves = List<Text>()
+  _ = @survey((position, found) => if found is :leaf(leaf) {
+    leaves.push("{position.id}:{leaf.entries.map(entry => entry.key).join("")}")
+  })
+
+  leaves.join(" ")
+}
+
+fn undo_lines() -> List<Text> { Trace.lines.filter(line => line.starts_with("undo")) }
+
+test "undo follows a key that another batch's split has moved" {
+  var engine = empty_engine()
+  engine.start("ann", "a c")
+  engine.start("bob", "d")
+  expect engine.leaves() == "1:a 2:cd"
+
+  engine.roll_back("ann")
+  expect engine.leaves() == "1: 2:d"
+  expect undo_lines() == [
+    "undo ann c: original page 1 now covers [..c), so search from the root",
+    "undo ann c: removed from page 2, found by search",
+    "undo ann a: removed from its original page 1, where the key still belongs and the change fits",
+  ]
+}
+
+test "a split outlives the batch that caused it" {
+  var engine = empty_engine()
+  engine.start("ann", "a b c")
+  engine.roll_back("ann")
+  expect engine.leaves() == "1: 2:"
+}
+
+test "undo follows a key whose page another batch has merged away" {
+  var engine = empty_engine()
+  engine.save("bob", "a b c")
+  engine.start("ann", "c", "short")
+  engine.save("bob", "b", none)
+  expect engine.leaves() == "1:ac"
+
+  engine.roll_back("ann")
+  expect engine.get("bob", "c") == half_page
+  expect undo_lines() == [
+    "undo ann c: original page 2 was freed by a merge, so search from the root",
+    "undo ann c: restored on page 1, found by search",
+  ]
+}
+
+test "undo doesn't touch an original page that has become a branch" {
+  var engine = empty_engine()
+  engine.save("bob", "a b c")
+  engine.start("ann", "c", none)
+  engine.save("bob", "b", none)
+  engine.save("bob", "x y")
+
+  engine.roll_back("ann")
+  expect engine.leaves() == "1:ac 3:xy"
+  expect undo_lines()[0]
+    == "undo ann c: original page 2 is no longer a leaf, so search from the root"
+}
+
+test "undo splits a page whose room another batch has taken" {
+  var engine = empty_engine()
+  engine.save("bob", "a c")
+  engine.start("ann", "c", none)
+  engine.save("bob", "b")
+
+  engine.roll_back("ann")
+  expect engine.leaves() == "1:a 2:bc"
+  expect undo_lines() == [
+    "undo ann c: original page 1 has no room for the old value, so search from the root",
+    "undo ann c: restored on page 2, found by search",
+  ]
+}
+
+test "nobody else reads or changes a key that an open batch has changed" {
+  var engine = empty_engine()
+  engine.save("ann", "a", "first")
+  engine.start("ann", "a", each(none, some("second")))
+  engine.begin("bob")
+  expect engine.get("bob", "a") fails Refusal.held_by("ann")
+  expect engine.set("bob", "a", "mine") fails Refusal.held_by("ann")
+
+  engine.roll_back("ann")
+  expect engine.get("bob", "a") == "first"
+}
+
+test "a refused step logs nothing" {
+  var engine = empty_engine()
+  engine.begin("ann")
+  next_lsn = engine.pager.wal.next_lsn
+  expect engine.begin("ann") fails Refusal.already_open
+  expect engine.set("ann", "a", none) fails Refusal.no_such_key
+  expect engine.set("ann", "k".repeat(17), "") fails Refusal.key_too_long(16)
+  expect engine.set("ann", "ab", half_page) fails Refusal.entry_too_large(74)
+  expect engine.set("bob", "a", "") fails Refusal.no_batch
+  expect engine.commit("bob") fails Refusal.no_batch
+  expect engine.roll_back("bob") fails Refusal.no_batch
+  expect engine.pager.wal.next_lsn == next_lsn
+}
