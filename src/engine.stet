@@ -4,18 +4,20 @@ import io
 import ./batches { Batches, Change }
 import ./node { KeyRange }
 import ./page { Layout, Page }
-import ./pager { CachePages, Pager }
+import ./pager { CachePages, Pager, RecordCount }
 import ./record { Record, Write }
 import ./survey { Position, Summary }
 import ./trace { Trace }
 import ./tree
 import ./undo
+import ./wal { History }
 
 pub const default_cache_pages = 4096
 
 pub data Settings {
   cache_pages: CachePages = default_cache_pages,
   checkpoint_bytes: Size = 32 << 20,  // how much the log grows before it's started over
+  crash_after: RecordCount? = none,   // see `Pager.crash_after`
 }
 
 // Why a step wasn't taken. Nothing has changed, and an open batch stays open.
@@ -35,7 +37,7 @@ pub fn create(folder: Path, layout: Layout) {
   pager.create(folder, layout)
 }
 
-// Waits until no other Engine has the folder open.
+// Waits until no other Engine has the folder open, and recovers if the last one didn't finish.
 pub fn open(folder: Path, settings: Settings = Settings {}) -> Engine {
   lock = io.lock("{folder}/")
   (pages, history) = pager.open(folder, settings.cache_pages)
@@ -46,12 +48,29 @@ pub fn open(folder: Path, settings: Settings = Settings {}) -> Engine {
     lock,
   }
 
+  if settings.crash_after is some(count) { engine.pager.crash_after(count) }
+  if not history.is_clean() { engine.recover(history) }
+  engine
+}
+
+// Repeats all that was logged, committed or not, so that each page is as it was at the crash. Then
+// the batches that are still open can be rolled back in the usual way.
+fn Engine.recover(edit self, history: History) {
+  Trace.note(:recovery(history.checkpoint_lsn, history.records.size))
+  if history.torn_size > 0 { Trace.note(:torn_log(history.torn_size)) }
   for logged in history.records {
-    engine.pager.apply(logged.lsn, logged.record)
-    engine.track(logged.record)
+    Trace.note(:redo(logged))
+    @pager.apply(logged.lsn, logged.record)
+    @track(logged.record)
   }
 
-  engine
+  for worker in @active_workers() {
+    Trace.note(:uncommitted(worker))
+    @roll_back(worker)
+  }
+
+  @pager.checkpoint(@batches)
+  Trace.note(:recovered)
 }
 
 pub fn Engine.begin(edit self, worker: Str) {

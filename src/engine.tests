@@ -123,3 +123,63 @@ test "a refused step logs nothing" {
   expect engine.roll_back("bob") fails Refusal.no_batch
   expect engine.pager.wal.next_lsn == next_lsn
 }
+
+// Drops the engine, with its cache and its unsynced log.
+fn crash(take _engine: Engine) { Trace.lines = [] }
+
+test "recovery keeps a commit and a split, and undoes the rest" {
+  var engine = empty_engine()
+  engine.start("ann", "a c")
+  engine.save("bob", "d")
+  crash(engine)
+  io.open_to_write("db/log").add("torn")
+
+  engine = open("db")
+  expect engine.leaves() == "1: 2:d"
+  expect Trace.lines.join("\n") == """
+    recovery: 8 records to redo after the checkpoint at record 3
+    recovery: the log ends in an unfinished write of 4 bytes, so drop that
+    redo 4: ann begins
+    redo 5: whole copy of page 1, in case the page file's is torn
+    redo 6: ann puts a on page 1
+    redo 7: ann puts c on page 1
+    redo 8: bob begins
+    redo 9: split page 1: keys from c move to page 2 (finished action)
+    redo 10: bob puts d on page 2
+    redo 11: bob commits
+    recovery: ann has no commit record, so roll it back
+    roll back ann: 2 changes to undo
+    undo ann c: original page 1 now covers [..c), so search from the root
+    undo ann c: removed from page 2, found by search
+    undo ann a: removed from its original page 1, where the key still belongs and the change fits
+    recovery: done
+    """
+
+  crash(engine)
+  _ = open("db")
+  expect Trace.lines.is_empty()
+}
+
+test "recovery undoes entries that a flush or a checkpoint has put in the page file" {
+  var engine = empty_engine()
+  engine.start("ann", "a c")
+  engine.save("bob", "d")
+  if each(false, true) { engine.flush() } else { engine.checkpoint() }
+  crash(engine)
+
+  engine = open("db")
+  expect engine.leaves() == "1: 2:d"
+}
+
+test "a recovery that crashed goes on from its last undo" {
+  var engine = empty_engine()
+  engine.start("ann", "a c")
+  engine.save("bob", "d")
+  crash(engine)
+  expect open("db", Settings { crash_after: 1 }) fails pager.Crashed {}
+
+  engine = open("db")
+  expect engine.leaves() == "1: 2:d"
+  expect Trace.lines.has("roll back ann: 1 change to undo, after 1 undone before the crash")
+  expect undo_lines().count(line => line.contains("removed")) == 2
+}

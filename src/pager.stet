@@ -12,6 +12,10 @@ import ./record { Checkpoint, Image, Record }
 import ./wal { History, Lsn, Wal }
 
 pub type CachePages = Int where it >= 1
+pub type RecordCount = Int where it >= 1
+
+// The failure for a crash that the user asked for.
+pub data Crashed {}
 
 // `dirty_lsn` is the page's latest record, or none if the file has the page as it is here.
 type Cached { page: Page, dirty_lsn: Lsn? }
@@ -22,6 +26,7 @@ pub type Pager {
   file: io.File,
   cache: Lru<PageId, Cached>,
   imaged: Set<PageId> = Set(),  // the pages that the log holds in full
+  records_until_crash: RecordCount? = none,
 }
 
 pub fn log_path(folder: Path) -> Path { "{folder}/log" }
@@ -77,8 +82,22 @@ pub fn Pager.log(edit self, record: Record) -> Lsn {
   }
 
   lsn = @wal.append(record)
+  @count_down_to_crash()
   @apply(lsn, record)
   lsn
+}
+
+// Arranges to fail with Crashed once this many more records are safely in the log.
+pub fn Pager.crash_after(edit self, count: RecordCount) { @records_until_crash = count }
+
+fn Pager.count_down_to_crash(edit self) {
+  left = @records_until_crash else return
+  if left == 1 {
+    @wal.sync()
+    fail Crashed {}
+  }
+
+  @records_until_crash = left - 1
 }
 
 // A page's first record in the log holds all of it. So redo can apply every record again, and

@@ -42,6 +42,20 @@ pub type Record =
 
 pub Record is Bytes { is_saved = true }
 
+pub fn Record.description(self) -> Text {
+  match self {
+    :checkpoint(_) => "checkpoint"
+    :image(image) => "whole copy of page {image.id}, in case the page file's is torn"
+    :action(action, _) => "{action.description()} (finished action)"
+    :begin(worker) => "{worker} begins"
+    :update(worker, change, some(_)) => "{worker} puts {change.key} on page {change.page}"
+    :update(worker, change, none) => "{worker} deletes {change.key} from page {change.page}"
+    :undo(worker, write) => "{worker} undoes {write.key} on page {write.page}"
+    :commit(worker) => "{worker} commits"
+    :rolled_back(worker) => "{worker} is rolled back"
+  }
+}
+
 // Returns the pages that the record replaces.
 pub fn Record.images(self) -> List<Image> {
   match self {

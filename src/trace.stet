@@ -3,7 +3,7 @@ import ./batches { Change }
 import ./page { PageId }
 import ./record { Action }
 import ./undo { Obstacle }
-import ./wal { Lsn }
+import ./wal { Logged, Lsn }
 
 pub type Event =
   | action(Lsn, Action)
@@ -11,6 +11,11 @@ pub type Event =
   | undo_in_place(worker: Text, Change)
   | undo_blocked(worker: Text, Change, Obstacle)
   | undo_by_search(worker: Text, Change, found: PageId)
+  | recovery(checkpoint: Lsn, records: Size)
+  | torn_log(size: Size)
+  | redo(Logged)
+  | uncommitted(worker: Text)
+  | recovered
 
 pub port Trace {
   note(event: Event)
@@ -30,6 +35,14 @@ pub fn Event.explanation(self) -> Text {
         + "so search from the root"
     :undo_by_search(worker, change, found) =>
       "undo {worker} {change.key}: {outcome(change)} page {found}, found by search"
+    :recovery(checkpoint, records) => "recovery: {records.with_noun("record", "records")} to redo "
+      + "after the checkpoint at record {checkpoint}"
+    :torn_log(size) =>
+      "recovery: the log ends in an unfinished write of {size.with_noun("byte", "bytes")}, "
+        + "so drop that"
+    :redo(logged) => "redo {logged.lsn}: {logged.record.description()}"
+    :uncommitted(worker) => "recovery: {worker} has no commit record, so roll it back"
+    :recovered => "recovery: done"
   }
 }
 

@@ -20,6 +20,11 @@ pub data History {
   torn_size: Size,
 }
 
+// Whether the page file alone holds exactly the committed entries.
+pub fn History.is_clean(self) -> Bool {
+  @records.is_empty() and @checkpoint.batches.open.is_empty() and @torn_size == 0
+}
+
 // A run adds only to a file that it has saved itself. An earlier run's may have a torn end, or
 // bytes that read back though their sync failed, so its whole frames are `unsaved` until copied.
 type Storage = unsaved(frames: List<u8>) | saved(io.File)
