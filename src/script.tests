@@ -1,0 +1,51 @@
+test "each kind of line is read" {
+  expect parse_line("ann begin") == Step.request("ann", :begin)
+  expect parse_line(" ann\tput  r1  Café  #2 ") == Step.request("ann", :put("r1", "Café  #2"))
+  expect parse_line("ann put r1") == Step.request("ann", :put("r1", ""))
+  expect parse_line("ann delete r1") == Step.request("ann", :delete("r1"))
+  expect parse_line("ann get r1") == Step.request("ann", :get("r1"))
+  expect parse_line("ann commit") == Step.request("ann", :commit)
+  expect parse_line("ann abort") == Step.request("ann", :abort)
+  expect parse_line("crash") == Step.directive(:crash)
+  expect parse_line(each("", "  ", " # ann abort")) is none
+}
+
+test "a missing or extra word is a mistake" {
+  line = each("ann", "ann put", "ann commit now", "ann delete a b", "ann get a b", "ann add a")
+  expect parse_line(line) fails Problem.not_a_step
+}
+
+test "a mistake names its script and its line" {
+  first = Script { name: "one", text: "ann begin" }
+  expect schedule(
+    [first, Script { name: "two", text: "# Ann again\nann abort" }],
+    none,
+  ) fails Invalid { script: "two", line_number: 2, problem: :shared_worker("one") }
+  expect schedule([Script { name: "one", text: "ann put a \0" }], none) fails Invalid {
+    script: "one",
+    line_number: 1,
+    problem: :nul_byte,
+  }
+}
+
+fn order_of_keys(seed: Int?) -> List<Text> {
+  scripts = [
+    Script { name: "one", text: "ann get a1\nann get a2\nann get a3\n" },
+    Script { name: "two", text: "bob get b1\r\n\r\nbob get b2" },
+  ]
+  var keys = List<Text>()
+  for step in schedule(scripts, seed) {
+    if step is :request(_, :get(key)) { keys.push(key) }
+  }
+
+  keys
+}
+
+test "scripts take turns, unless a seed mixes them" {
+  expect order_of_keys(none) == ["a1", "b1", "a2", "b2", "a3"]
+  expect [1, 2, 3].any(seed => order_of_keys(seed) != order_of_keys(none))
+}
+
+test "a seed keeps each script's own order" (seed: Int) {
+  expect order_of_keys(seed).sorted_by(key => key[0]) == ["a1", "a2", "a3", "b1", "b2"]
+}
