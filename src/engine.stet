@@ -53,6 +53,9 @@ pub fn open(folder: Path, settings: Settings = Settings {}) -> Engine {
   engine
 }
 
+// Recovers if that's needed, and closes the tree again.
+pub fn recover(folder: Path, settings: Settings = Settings {}) { _engine = open(folder, settings) }
+
 // Repeats all that was logged, committed or not, so that each page is as it was at the crash. Then
 // the batches that are still open can be rolled back in the usual way.
 fn Engine.recover(edit self, history: History) {
@@ -110,9 +113,16 @@ pub fn Engine.commit(edit self, worker: Str) {
   @pager.sync_log()
 }
 
+pub fn Engine.abort(edit self, worker: Str) {
+  if not @batches.open.has(worker) { fail Refusal.no_batch }
+  @roll_back(worker)
+}
+
 // Undoes the batch's changes, newest first. It may split a page to make room, but never merges.
 pub fn Engine.roll_back(edit self, worker: Str) {
-  batch = @batches.open.get(worker) else fail Refusal.no_batch
+  require @batches.open.has(worker)
+
+  batch = @batches.open[worker]
   Trace.note(:rollback(worker, batch.left_to_undo(), batch.undone))
   while @batches.next_to_undo(worker) is some(change) { @undo(worker, change) }
   @log(:rolled_back(worker))

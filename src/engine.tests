@@ -120,7 +120,7 @@ test "a refused step logs nothing" {
   expect engine.set("ann", "ab", half_page) fails Refusal.entry_too_large(74)
   expect engine.set("bob", "a", "") fails Refusal.no_batch
   expect engine.commit("bob") fails Refusal.no_batch
-  expect engine.roll_back("bob") fails Refusal.no_batch
+  expect engine.abort("bob") fails Refusal.no_batch
   expect engine.pager.wal.next_lsn == next_lsn
 }
 

@@ -16,18 +16,26 @@ pub type Step = request(worker: Str, Request) | directive(Directive)
 
 pub data Script { name: Text, text: Text }
 
-pub type Problem = not_a_step | nul_byte | shared_worker(other_script: Text)
+pub type Problem = not_a_step | not_utf8 | nul_byte | shared_worker(other_script: Text)
 pub data Invalid { script: Text, line_number: Int, problem: Problem }
 
 pub fn Invalid.message(self) -> Text {
   reason: Text = match @problem {
     :not_a_step => "expected WORKER begin|put KEY VALUE|delete KEY|get KEY|commit|abort, "
       + "or flush|checkpoint|compact|crash"
+    :not_utf8 => "the line isn't UTF-8"
     :nul_byte => "a script can't contain a NUL byte"
     :shared_worker(other) => "this worker is already in {other}"
   }
 
   "{@script}:{@line_number}: {reason}"
+}
+
+pub fn Script.of(name: Str, contents: [u8]) -> Script {
+  if contents.utf8() is some(text) { return Script { name, text } }
+  at = contents.split('\n').list().find_where(line => line.utf8() is none)
+    else panic("invalid text has an invalid line")
+  fail Invalid { script: name, line_number: at + 1, problem: :not_utf8 }
 }
 
 // Returns the steps of all the scripts, in the order in which to run them. The scripts take turns a

@@ -1,0 +1,76 @@
+// Takes a script's steps, and prints what each worker is told.
+import ./engine { Engine, Refusal }
+import ./pager { Crashed }
+import ./script { Request, Step }
+
+// Returns the number of steps that were refused. Batches that are left open are rolled back.
+pub fn run(edit engine: Engine, steps: [Step]) -> Int {
+  var refused = 0
+  for step in steps {
+    match step {
+      :request(worker, request) => serve(edit engine, worker, request) catch Refusal(refusal) {
+        Console.print("{worker} can't {summary(request)}: {reason(refusal)}")
+        refused += 1
+      }
+      :directive(:flush) => engine.flush()
+      :directive(:checkpoint) => engine.checkpoint()
+      :directive(:compact) => engine.compact()
+      :directive(:crash) => fail Crashed {}
+    }
+  }
+
+  for worker in engine.active_workers() {
+    engine.roll_back(worker)
+    Console.print("{worker} rolled back, since the batch was left open")
+  }
+
+  engine.checkpoint()
+  refused
+}
+
+fn serve(edit engine: Engine, worker: Str, request: Request) {
+  match request {
+    :begin => engine.begin(worker)
+    :put(key, value) => engine.set(worker, key, value)
+    :delete(key) => engine.set(worker, key, none)
+    :get(key) => match engine.get(worker, key) {
+      some(value) => Console.print("{worker} reads {key}: {value}")
+      none => Console.print("{worker} finds no {key}")
+    }
+    :commit => {
+      engine.commit(worker)
+      acknowledge_commit(worker)
+    }
+    :abort => {
+      engine.abort(worker)
+      Console.print("{worker} rolled back")
+    }
+  }
+}
+
+fn acknowledge_commit(worker: Str) {
+  Console.print("{worker} committed")
+  _ = Stdout.flush()  // Otherwise a kill could hide many commits that were made.
+}
+
+fn summary(request: Request) -> Text {
+  match request {
+    :begin => "begin"
+    :put(key, _) => "put {key}"
+    :delete(key) => "delete {key}"
+    :get(key) => "get {key}"
+    :commit => "commit"
+    :abort => "abort"
+  }
+}
+
+fn reason(refusal: Refusal) -> Text {
+  match refusal {
+    :no_batch => "no batch is open"
+    :already_open => "a batch is already open"
+    :held_by(rival) => "{rival} holds the key"
+    :no_such_key => "there's no such key"
+    :key_too_long(max_size) => "a key can have at most {max_size} bytes"
+    :entry_too_large(max_size) => "a key and its value can have at most {max_size} bytes"
+  }
+}
