@@ -145,6 +145,14 @@ fn Engine.undo(edit self, worker: Str, change: Change) {
 // Returns the workers that have a batch open, in order of name.
 pub fn Engine.active_workers(self) -> List<Text> { @batches.open.keys().sorted() }
 
+// This and `scan` are for readers that aren't workers. With no batch open, all they see is
+// committed.
+pub fn Engine.lookup(edit self, key: Str) -> Text? {
+  require @batches.open.is_empty()
+
+  tree.get(edit @pager, key)
+}
+
 pub fn Engine.scan(edit self, range: KeyRange, visit: fn(Str, Str)) {
   require @batches.open.is_empty()
 

@@ -4,6 +4,7 @@ import io
 import system
 import ./damage { Damage }
 import ./engine { Engine, Settings }
+import ./inspect
 import ./node { KeyRange }
 import ./page { Layout, PageSize }
 import ./pager { CachePages, Crashed, RecordCount }
@@ -23,6 +24,10 @@ type Command =
   | run(folder: cli.File, scripts: ScriptFiles, RunOptions)
   | recover(folder: cli.File, RecoverOptions)  // recover from a crash, and do nothing else
   | scan(folder: cli.File, ScanOptions)        // print the entries in order
+  | get(folder: cli.File, key: Text)           // print a key's value
+  | tree(folder: cli.File)                     // print each page, with its range and its keys
+  | check(folder: cli.File)                    // check every page, and print the totals
+  | log(folder: cli.File)                      // print the log as it is, without recovering
 
 type ScriptFiles = List<cli.FileOrDash> where it.size > 0
 
@@ -77,7 +82,7 @@ fn trace_output(options: Options) -> TraceOutput {
   match options.command {
     :init(_, _) => :hidden
     :run(_, _, _) | :recover(_, _) => :stdout
-    :scan(_, _) => :stderr
+    :scan(_, _) | :get(_, _) | :tree(_) | :check(_) | :log(_) => :stderr
   }
 }
 
@@ -119,6 +124,19 @@ fn execute(command: Command) -> Exit {
       range = KeyRange { low: options.from else "", high: options.before }
       store.scan(range, (key, value) => Console.print("{key} {value}"))
     }
+    :get(folder, key) => {
+      var store = engine.open(folder.path())
+      Console.print(store.lookup(key) else return report(:refused, "there's no key {key}"))
+    }
+    :tree(folder) => {
+      var store = engine.open(folder.path())
+      inspect.print_tree(edit store)
+    }
+    :check(folder) => {
+      var store = engine.open(folder.path())
+      inspect.print_summary(store.survey((_, _) => {}))
+    }
+    :log(folder) => inspect.print_log(folder.path())
   }
 
   :done

@@ -97,3 +97,49 @@ test "a tree that's missing, already there or damaged is reported" with scenario
     expect run_command("scan db") == failure(3, "the log is damaged at byte 0")
   })
 }
+
+test "get, tree and check show what's stored" with scenarios {
+  with_tree(() => {
+    _ = run_command("run db key-moved")
+    expect run_command("get db r20") == CommandResult { stdout: "Flooded underpass\n" }
+    expect run_command("get db r10") == failure(1, "there's no key r10")
+
+    totals = "4 entries, 2 leaves, 1 branch, 0 free pages, height 2"
+    expect run_command("check db") == CommandResult { stdout: "{totals}\n" }
+    expect run_command("tree db").stdout.trim() == """
+      page 3 [..) branch
+        page 1 [..r30) leaf: r20
+        page 2 [r30..) leaf: r30 r40 r60
+      {totals}
+      """
+  })
+}
+
+test "an abandoned batch's pages stay until they're compacted" with scenarios {
+  with_tree(() => {
+    long = "v".repeat(73)
+    _ = run_script("ann begin; ann put a {long}; ann put b {long}; ann put c {long}; ann abort")
+    expect run_command("tree db").stdout.count("empty leaf") == 2
+    expect run_script("compact", options: "").stdout.starts_with("  merge page 2")
+    expect run_command("check db").stdout
+      == "0 entries, 1 leaf, 0 branches, 2 free pages, height 1\n"
+  })
+}
+
+test "log shows what a crash left, and doesn't recover" with scenarios {
+  with_tree(() => {
+    _ = run_script(
+      "ann begin; ann put a 1; checkpoint; ann delete a; ann abort; flush; bob begin; crash"
+    )
+    expect run_command("log db").stdout.trim() == """
+      7: checkpoint
+        ann is open, with 1 change
+      8: whole copy of page 1, in case the page file's is torn
+      9: ann deletes a from page 1
+      10: ann undoes a on page 1
+      11: ann undoes a on page 1
+      12: ann is rolled back
+      """
+    expect run_command("recover db").stdout.contains("5 records to redo")
+  })
+}
