@@ -34,8 +34,7 @@ pub fn print_summary(summary: Summary) {
 // Shows what recovery would find, without recovering.
 pub fn print_log(folder: Path) {
   _lock = io.lock("{folder}/")
-  held = wal.open(pager.log_path(folder))
-  history = held.1
+  (_, history) = wal.open(pager.log_path(folder))
   Console.print("{history.checkpoint_lsn}: checkpoint")
   for worker, batch in history.checkpoint.batches.open {
     Console.print("  {worker} is open, with {batch.left_to_undo().with_noun("change", "changes")}")

@@ -1,5 +1,8 @@
 // These tests run the real main on a simulated machine.
-import server/scenarios { CommandResult, read_file_bytes, run_command, write_file }
+import server/scenarios {
+  CommandResult, check_all_or_nothing, check_concurrent, power_loss, read_file_bytes, run_command,
+  write_file,
+}
 
 const key_moved: [u8] = embed "../examples/key-moved.txt"
 const crash: [u8] = embed "../examples/crash.txt"
@@ -141,5 +144,52 @@ test "log shows what a crash left, and doesn't recover" with scenarios {
       12: ann is rolled back
       """
     expect run_command("recover db").stdout.contains("5 records to redo")
+  })
+}
+
+test "whatever fails, a run saves Bob's whole batch or nothing" with scenarios {
+  with_tree(() => check_all_or_nothing("run db key-moved -q --cache-pages 2", reads: [
+    "scan db -q",
+  ]))
+}
+
+test "whatever fails during recovery, the next one leaves the committed entries" with scenarios {
+  with_tree(() => {
+    _ = run_command("run db key-moved")
+    _ = run_command("run db -", input: crash)
+    _ = simulate(() => run_command("recover db"))
+    expect run_script("eve begin; eve put r80 Later; eve commit").exit_code == 0
+
+    power_loss()
+    keys = run_command("scan db").stdout.lines().map(line => "{line[..3]}").join(" ")
+    expect keys == "r20 r30 r35 r40 r45 r60 r80"
+    expect run_command("check db").exit_code == 0
+  })
+}
+
+test "whatever fails during init, trying again leaves a tree that works" with scenarios {
+  scenarios.run(main, autostart: false, () => {
+    _ = simulate(() => run_command("init db"))
+    _ = run_command("init db")
+    expect run_script("ann begin; ann put a 1; ann commit").exit_code == 0
+
+    power_loss()
+    expect run_command("scan db") == CommandResult { stdout: "a 1\n" }
+  })
+}
+
+table Concurrent | arguments: Str {
+  intake         | "run db key-moved -q"
+  other_intake   | "run db other -q"
+  scan           | "scan db"
+}
+
+test "two commands at once act as if one ran after the other" (
+  first: Concurrent,
+  second: Concurrent,
+) with scenarios {
+  with_tree(() => {
+    write_file("other", "cy begin\ncy put r20 Rewritten\ncy put r25 New\ncy commit\n")
+    check_concurrent(first.arguments, second.arguments, reads: ["scan db"])
   })
 }

@@ -34,11 +34,20 @@ fn pages_path(folder: Path) -> Path { "{folder}/pages" }
 
 // Saves the log of an empty tree. Its first recovery makes the page file.
 pub fn create(folder: Path, layout: Layout) {
-  if io.exists(log_path(folder)) or io.exists(pages_path(folder)) { fail io.error(folder, :exists) }
+  if has_tree(folder) { fail io.error(folder, :exists) }
   var log = Wal.new(log_path(folder), Checkpoint { layout, page_count: 0, batches: Batches.new() })
   header = Image { id: header_id, page: :header(Header { root: 1, page_count: 2 }) }
   _ = log.append(:action(:create, [header, Image { id: 1, page: :leaf(Frozen.of(Node.new())) }]))
   log.sync()
+}
+
+// A log that has never been recovered doesn't count. A `create` that was cut short left it, and a
+// power cut could still take it away.
+fn has_tree(folder: Path) -> Bool {
+  if io.exists(pages_path(folder)) { return true }
+  if not io.exists(log_path(folder)) { return false }
+  (_, history) = wal.open(log_path(folder))
+  history.checkpoint.page_count > 0
 }
 
 // The caller has to apply the history's records before it reads a page.

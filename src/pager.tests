@@ -44,8 +44,14 @@ test "a page that's damaged, misplaced or missing is reported" {
   expect pager.page(1) fails Damage.page(1)
 }
 
-test "a tree isn't created over another, even one that has lost its log" {
+test "a tree isn't created over another, even one that has lost a file" {
   _ = with_one_update()
-  if each(false, true) { io.remove("log") }
+  if each(none, some("log"), some("pages")) is some(name) { io.remove("./{name}") }
   expect create(".", Layout { page_size: 256 }) fails io.Error { reason: :exists, .. }
+}
+
+test "a creation that was cut short can be done again" {
+  create(".", Layout { page_size: 256 })
+  create(".", Layout { page_size: 512 })
+  expect reopened().layout.page_size == 512
 }
