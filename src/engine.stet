@@ -10,7 +10,7 @@ import ./survey { Position, Summary }
 import ./trace { Trace }
 import ./tree
 import ./undo
-import ./wal { History }
+import ./wal { History, Wal }
 
 pub const default_cache_pages = 4096
 
@@ -108,6 +108,13 @@ fn check_size(layout: Layout, key: Str, value: Str) {
 }
 
 pub fn Engine.commit(edit self, worker: Str) {
+  // The commit is in the log, and the whole log is on the disk.
+  claim if succeeds {
+    any Wal.append(_, record) returned _ { record is :commit(who) and who == worker }
+  }
+
+  claim if succeeds { @pager.wal.synced_below == @pager.wal.next_lsn }
+
   if not @batches.open.has(worker) { fail Refusal.no_batch }
   @log(:commit(worker))
   @pager.sync_log()
@@ -121,6 +128,10 @@ pub fn Engine.abort(edit self, worker: Str) {
 // Undoes the batch's changes, newest first. It may split a page to make room, but never merges.
 pub fn Engine.roll_back(edit self, worker: Str) {
   require @batches.open.has(worker)
+  claim never uses tree.merge
+  claim before Engine.undo(engine, who, change) {
+    who == worker and engine.batches.open.get(worker) is some(own) and own.changes.has(change)
+  }
 
   batch = @batches.open[worker]
   Trace.note(:rollback(worker, batch.left_to_undo(), batch.undone))
@@ -129,6 +140,18 @@ pub fn Engine.roll_back(edit self, worker: Str) {
 }
 
 fn Engine.undo(edit self, worker: Str, change: Change) {
+  // It logs the key's old value, on the original page if the rule allows, and else after a search.
+  claim before Engine.log(_, record) {
+    record is :undo(_, write)
+      and write.key == change.key
+      and write.value == change.before
+      and if undo.obstacle returned none {
+        write.page == change.page
+      } else {
+        any tree.make_room(_, key, _) returned found { key == change.key and write.page == found }
+      }
+  }
+
   original = @pager.page(change.page)
   var leaf = change.page
   if undo.obstacle(@pager.layout, original, change) is some(obstacle) {

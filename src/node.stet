@@ -55,8 +55,8 @@ pub fn Node.value_at_or_before(self, key: Str) -> read V? {
 }
 
 // Gives the key this value, or removes the key if the value is none.
+// allow(slow-guard): the `require` only compares the key with the two ends of the range.
 pub fn Node.set<V: Equal>(edit self, key: Str, take value: V?) {
-  // allow(slow-guard): it only compares the key with the two ends of the range.
   require @range.covers(key)
   claim @range == old @range
   claim if old value is some(wanted) {

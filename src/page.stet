@@ -74,6 +74,22 @@ pub fn Layout.fits(self, leaf: Leaf, key: Str, value: Str?) -> Bool {
   leaf_space(leaf) - entry_space(key, leaf.get(key)) + entry_space(key, value) <= @capacity()
 }
 
+// `fits` predicts exactly whether the leaf overflows.
+pub proof fn fits_is_exact(layout: Layout, leaf: Leaf, key: Text, value: Text?) {
+  claim if after_set(leaf, key, value) returns changed {
+    layout.fits(leaf, key, value) == (space_of(changed) <= layout.capacity())
+  }
+}
+
+spec fn space_of(leaf: Leaf) -> Int {
+  leaf.entries.sum(entry => entry.key.size + entry.value.size + entry_overhead)
+}
+
+fn after_set(take leaf: Leaf, key: Str, value: Text?) -> Leaf {
+  leaf.set(key, value)
+  leaf
+}
+
 fn branch_space(branch: Branch) -> Int {
   branch.entries.sum(entry => entry.key.size + child_overhead)
 }

@@ -87,9 +87,13 @@ pub fn Pager.branch(edit self, id: PageId) -> Frozen<Branch> {
 pub fn Pager.log(edit self, record: Record) -> Lsn {
   if record.write() is some(write) and not @imaged.has(write.page) {
     image = Image { id: write.page, page: @page(write.page) }
-    _ = @log(:image(image))
+    _ = @append_and_apply(:image(image))
   }
 
+  @append_and_apply(record)
+}
+
+fn Pager.append_and_apply(edit self, record: Record) -> Lsn {
   lsn = @wal.append(record)
   @count_down_to_crash()
   @apply(lsn, record)

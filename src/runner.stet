@@ -29,6 +29,8 @@ pub fn run(edit engine: Engine, steps: [Step]) -> Int {
 }
 
 fn serve(edit engine: Engine, worker: Str, request: Request) {
+  claim before acknowledge_commit(who) { Engine.commit(_, who) returned _ }
+
   match request {
     :begin => engine.begin(worker)
     :put(key, value) => engine.set(worker, key, value)
