@@ -1,12 +1,13 @@
 // The failure for files that don't hold what the engine wrote.
 import ./page { PageId }
 
-pub type Damage = log(offset: Size) | page(PageId)
+pub type Damage = log(offset: Size) | stale_log | page(PageId)
 
 pub Damage is Shown {
   fn text(self) -> LogLine {
     match self {
       :log(offset) => "the log is damaged at byte {offset}"
+      :stale_log => "the log is older than the page file"
       :page(id) => "page {id} is damaged"
     }
   }

@@ -55,15 +55,19 @@ pub fn open(folder: Path, cache_pages: CachePages) -> (Pager, History) {
   (log, history) = wal.open(log_path(folder))
   layout = history.checkpoint.layout
   file = io.open_to_write(pages_path(folder))
-
-  // The log has all the newer pages. They're cut off and not written over, because a new block
-  // whose first sync failed may never reach the disk.
-  saved_pages = history.checkpoint.page_count
-  if file.size().ceil_div(layout.page_size) > saved_pages {
-    file.resize(saved_pages * layout.page_size)
-  }
-
+  cut_new_pages(file, history)
   (Pager { layout, wal: log, file, cache: Lru.new(cache_pages, max_weight: 0) }, history)
+}
+
+// Removes the pages that were added since the checkpoint, which redo brings back. Writing over them
+// wouldn't do, because a new block whose first sync failed may never reach the disk.
+fn cut_new_pages(file: io.File, history: History) {
+  page_size = history.checkpoint.layout.page_size
+  last = file.size().ceil_div(page_size) - 1
+  if last < history.checkpoint.page_count { return }
+  is_logged = history.records.any(logged => logged.record.images().any(image => image.id == last))
+  if not is_logged { fail Damage.stale_log }
+  file.resize(history.checkpoint.page_count * page_size)
 }
 
 pub fn Pager.page(edit self, id: PageId) -> Page { @cached(id).page }

@@ -55,3 +55,11 @@ test "a creation that was cut short can be done again" {
   create(".", Layout { page_size: 512 })
   expect reopened().layout.page_size == 512
 }
+
+test "pages that the log couldn't bring back aren't cut off" {
+  var pager = with_one_update()
+  pager.flush()
+  io.open_to_write("pages").add("a page that the log knows nothing of")
+  expect open(".", 8) fails Damage.stale_log
+  expect io.read("pages").ends_with("nothing of")
+}
