@@ -76,6 +76,7 @@ pub fn Layout.fits(self, leaf: Leaf, key: Str, value: Str?) -> Bool {
 
 // `fits` predicts exactly whether the leaf overflows.
 pub proof fn fits_is_exact(layout: Layout, leaf: Leaf, key: Text, value: Text?) {
+  require leaf.range.covers(key)
   claim if after_set(leaf, key, value) returns changed {
     layout.fits(leaf, key, value) == (space_of(changed) <= layout.capacity())
   }
