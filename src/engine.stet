@@ -141,8 +141,15 @@ pub fn Engine.roll_back(edit self, worker: Str) {
 
 fn Engine.undo(edit self, worker: Str, change: Change) {
   // It logs the key's old value, on the original page if the rule allows, and else after a search.
+  claim if succeeds { Engine.log returned _ and undo.obstacle returned _ }
+  claim before undo.obstacle(_, judged, about) {
+    about == change
+      and any Pager.page(_, id) returned found { id == change.page and found == judged }
+  }
+
   claim before Engine.log(_, record) {
-    record is :undo(_, write)
+    record is :undo(who, write)
+      and who == worker
       and write.key == change.key
       and write.value == change.before
       and if undo.obstacle returned none {

@@ -3,7 +3,7 @@ import cli
 import io
 import system
 import ./damage { Damage }
-import ./engine { Engine, Settings }
+import ./engine { Settings }
 import ./inspect
 import ./node { KeyRange }
 import ./page { Layout, PageSize }

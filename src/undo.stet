@@ -1,7 +1,7 @@
 // The rule for where a change is undone.
 import ./batches { Change }
 import ./node { KeyRange }
-import ./page { Layout, Leaf, Page }
+import ./page { Layout, Page }
 
 // Why a change can't be undone on its original page.
 pub type Obstacle = freed | not_a_leaf | key_moved(now_covers: KeyRange) | no_room

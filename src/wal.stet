@@ -57,6 +57,8 @@ pub fn open(path: Path) -> (Wal, History) {
 
 // Adds a record in memory. A crash loses it unless it has been synced.
 pub fn Wal.append(edit self, record: Record) -> Lsn {
+  claim @next_lsn == old @next_lsn + 1 and @synced_below == old @synced_below
+
   start = @buffer.size
   bytes.encode_to(record, edit @buffer)
   @growth += @buffer.size - start
