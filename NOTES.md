@@ -13,3 +13,19 @@
 4. Undo uses the original page exactly when the key still belongs there and the change fits.
 5. After recovery, the tree holds exactly the committed entries, even if recovery itself crashed.
 6. Once I'm told that my batch is committed, no crash or power cut loses it.
+
+## Other rules
+- Keys are ordered by their bytes. A key is one word, and a value is the rest of its line, trimmed.
+  A value may be empty. Scripts are UTF-8, with no NUL bytes.
+- A key can take a sixteenth of a page. A key and its value can take 7/16 of a page, less 38 bytes.
+- A worker's `get` needs no open batch, and doesn't hold the key. Deleting a missing key is refused.
+- A batch can still commit after one of its steps was refused. The run then exits with 1.
+- A page that a delete or a shorter value leaves under a quarter full merges with a neighbor that has
+  the same parent, if they fit on one page. Freed pages are used again, but the file never shrinks.
+- The log starts over at a checkpoint: after a run or a recovery, and whenever it has grown by 32 MiB
+  (or by the size of the last checkpoint, if that's more). So `log` has most to show after a crash.
+- Recovery, and the end of a run, roll back open batches in order of their workers' names.
+- A commit that a crash or a disk error cuts off before it's acknowledged is kept whole or not at all.
+- Damaged files are reported and not repaired. The exception is damage to the log's last write after
+  a crash, which looks just like a torn write, and is dropped as one.
+- A torn write is assumed to harm only the bytes that were being written.
