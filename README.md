@@ -116,5 +116,5 @@ Only tested:
 ## The code
 
 Start with src/engine.stet, which has batches, rollback and recovery, and src/undo.stet, which has
-the rule for the original page. Below those are tree.stet (splits and merges), pager.stet (the cache
-and the page file) and wal.stet (the log). record.stet lists all that can be logged.
+the rule for the original page. Below those are tree.stet (splits and merges), pager.stet (the
+cache), page_file.stet and wal.stet (the log). record.stet lists all that can be logged.

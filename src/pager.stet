@@ -1,13 +1,12 @@
 // The page file, its cache and its log. Pages change only by logged records. A changed page may be
 // written at any time, even with uncommitted entries on it, but never before those records are.
-import bytes
 import io
 import lru { Lru }
 import ./batches { Batches }
 import ./damage { Damage }
-import ./frame { Frame }
 import ./node { Node }
 import ./page { Branch, Header, Layout, Leaf, Page, PageId, header_id }
+import ./page_file { PageFile }
 import ./record { Checkpoint, Image, Record }
 import ./wal { History, Lsn, Wal }
 
@@ -23,7 +22,7 @@ type Cached { page: Page, dirty_lsn: Lsn? }
 pub type Pager {
   pub readonly layout: Layout,
   pub readonly wal: Wal,
-  file: io.File,
+  file: PageFile,
   cache: Lru<PageId, Cached>,
   imaged: Set<PageId> = Set(),  // the pages that the log holds in full
   records_until_crash: RecordCount? = none,
@@ -54,20 +53,8 @@ fn has_tree(folder: Path) -> Bool {
 pub fn open(folder: Path, cache_pages: CachePages) -> (Pager, History) {
   (log, history) = wal.open(log_path(folder))
   layout = history.checkpoint.layout
-  file = io.open_to_write(pages_path(folder))
-  cut_new_pages(file, history)
+  file = page_file.open(pages_path(folder), history)
   (Pager { layout, wal: log, file, cache: Lru.new(cache_pages, max_weight: 0) }, history)
-}
-
-// Removes the pages that were added since the checkpoint, which redo brings back. Writing over them
-// wouldn't do, because a new block whose first sync failed may never reach the disk.
-fn cut_new_pages(file: io.File, history: History) {
-  page_size = history.checkpoint.layout.page_size
-  last = file.size().ceil_div(page_size) - 1
-  if last < history.checkpoint.page_count { return }
-  is_logged = history.records.any(logged => logged.record.images().any(image => image.id == last))
-  if not is_logged { fail Damage.stale_log }
-  file.resize(history.checkpoint.page_count * page_size)
 }
 
 pub fn Pager.page(edit self, id: PageId) -> Page { @cached(id).page }
@@ -160,7 +147,7 @@ pub fn Pager.checkpoint(edit self, batches: Batches) {
 }
 
 fn Pager.cached(edit self, id: PageId) -> edit Cached fails Damage | io.Error {
-  if @cache.peek_index(id) is none { @keep(id, Cached { page: @read_page(id), dirty_lsn: none }) }
+  if @cache.peek_index(id) is none { @keep(id, Cached { page: @file.read(id), dirty_lsn: none }) }
   @cache.lookup(id) else panic("the page has just been cached")
 }
 
@@ -176,18 +163,8 @@ fn Pager.evict(edit self) {
   @write_page(id, cached)
 }
 
-fn Pager.read_page(self, id: PageId) -> Page {
-  stored = @file.read_exact(id * @layout.page_size, @layout.page_size) else fail Damage.page(id)
-  framed = frame.decode(stored) else fail Damage.page(id)
-  if framed.stamp != id { fail Damage.page(id) }
-  bytes.try_decode<Page>(framed.payload) else fail Damage.page(id)
-}
-
 fn Pager.write_page(self, id: PageId, cached: Cached) {
   require cached.dirty_lsn is some(lsn) and lsn < @wal.synced_below
 
-  var stored = Frame { stamp: id, payload: bytes.encode(cached.page) }.encode()
-  if stored.size > @layout.page_size { panic("a page holds no more than its capacity") }
-  stored.grow_to(@layout.page_size, 0)
-  @file.write_at(id * @layout.page_size, stored)
+  @file.write(id, cached.page)
 }
