@@ -26,6 +26,8 @@
   (or by the size of the last checkpoint, if that's more). So `log` has most to show after a crash.
 - Recovery, and the end of a run, roll back open batches in order of their workers' names.
 - A commit that a crash or a disk error cuts off before it's acknowledged is kept whole or not at all.
-- Damaged files are reported and not repaired. The exception is damage to the log's last write after
-  a crash, which looks just like a torn write, and is dropped as one.
+- Damaged files are reported and not repaired, and so is a log that has lost a record that a page
+  depends on. To find that out, the first command after a crash may read the whole page file.
+- If no page depends on the records at the log's end, their loss can't be noticed. So after a crash,
+  damage to such a last write looks just like a torn write, and is dropped as one.
 - A torn write is assumed to harm only the bytes that were being written.

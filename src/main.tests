@@ -101,6 +101,50 @@ test "a tree that's missing, already there or damaged is reported" with scenario
   })
 }
 
+// Commits keys that lie on several leaves, from a to z.
+fn fill_several_leaves() {
+  puts = "a g m t z".words().map(key => "ann put {key} {"v".repeat(70)}").join("; ")
+  expect run_script("ann begin; {puts}; ann commit").exit_code == 0
+}
+
+fn stored(name: Str) -> List<u8> {
+  read_file_bytes("db/{name}") else panic("init makes the file")
+}
+
+// Expects every command that opens the tree to report the damage, and to leave the files alone.
+fn expect_damage(message: Str) {
+  before = (stored("log"), stored("pages"))
+  for command in ["scan db", "check db", "get db z", "tree db", "recover db", "run db key-moved"] {
+    expect run_command(command) == failure(3, message)
+  }
+
+  expect (stored("log"), stored("pages")) == before
+}
+
+test "damage to the log's last write is reported if a page depends on it" with scenarios {
+  with_tree(() => {
+    fill_several_leaves()
+    _ = run_script("x begin; x put a X; x commit; b begin; b put z UNCOMMITTED; flush; crash")
+    var log = stored("log")
+    log[log.size - 3] ^= 1
+    write_file("db/log", log)
+    expect_damage("the log is older than the page file")
+  })
+}
+
+test "an older copy of the log is reported, with or without records to redo" with scenarios {
+  with_tree(() => {
+    fill_several_leaves()
+    _ = run_script(each("", "x begin; x put a X; x commit; crash"))
+    older_log = stored("log")
+    _ = run_script(
+      "b begin; b put z NEWER; {each("flush; crash", "checkpoint; crash", "b commit")}"
+    )
+    write_file("db/log", older_log)
+    expect_damage("the log is older than the page file")
+  })
+}
+
 test "get, tree and check show what's stored" with scenarios {
   with_tree(() => {
     _ = run_command("run db key-moved")

@@ -1,4 +1,4 @@
-import ./page_file
+import ./page_file { Stored }
 
 // Returns an empty node whose range has the longest keys at both ends, and covers "b" and more.
 fn with_longest_range<V: Copy + Equal>(layout: Layout, value: V) -> Node<V> {
@@ -10,7 +10,7 @@ fn with_longest_range<V: Copy + Equal>(layout: Layout, value: V) -> Node<V> {
   middle
 }
 
-fn stored_size(page: Page) -> Int { page_file.encode(1, page).size }
+fn stored_size(page: Page) -> Int { page_file.encode(1, Stored { page, lsn: 1 << 56 }).size }
 
 test "a full leaf can be stored in a page" {
   layout = Layout { page_size: each(256, 4096, 65_536) }

@@ -1,18 +1,55 @@
-// How pages lie in their file. Each has a frame that's stamped with its id.
+// How pages lie in their file, and the check that the file goes with its log. Each page has a frame
+// that's stamped with its id, and holds the number of the last record that changed it.
 import bytes
 import io
 import ./damage { Damage }
 import ./frame { Frame }
-import ./page { Layout, Page, PageId }
-import ./wal { History }
+import ./page { Layout, Page, PageId, header_id }
+import ./wal { History, Lsn }
 
-pub type PageFile { file: io.File, layout: Layout }
+// The header has the start of its page, and the mark follows it.
+pub const mark_offset = 128
+
+// Ties the file to a checkpoint. While it's settled, no page has been written since that one, so
+// opening the file needn't look at the pages.
+data Mark { checkpoint_lsn: Lsn, is_settled: Bool }
+
+pub data Stored { page: Page, lsn: Lsn }
+
+pub type PageFile {
+  file: io.File,
+  layout: Layout,
+  checkpoint_lsn: Lsn,
+  // Each run unsettles the file itself, since a mark that reads back may have failed to sync.
+  is_unsettled: Bool = false,
+}
 
 // The caller has to apply the history's records before it reads a page.
 pub fn open(path: Path, history: History) -> PageFile {
-  pages = PageFile { file: io.open_to_write(path), layout: history.checkpoint.layout }
+  pages = PageFile {
+    file: io.open_to_write(path),
+    layout: history.checkpoint.layout,
+    checkpoint_lsn: history.checkpoint_lsn,
+  }
+
+  pages.check_against(history)
   pages.cut_new_pages(history)
   pages
+}
+
+// Fails if a page has a change that the log has lost, which recovery would never undo. This can't
+// wait until the page is read, since new records would by then have taken the lost ones' numbers.
+fn PageFile.check_against(self, history: History) {
+  if @read_mark() is some(mark) {
+    if mark.checkpoint_lsn > history.next_lsn() { fail Damage.stale_log }
+    if mark.is_settled { return }
+  }
+
+  for id in 0..@page_count() {
+    // A page that isn't whole is repaired by redo, or else reported when it's read.
+    stored = @try_read(id) else continue
+    if stored.lsn >= history.next_lsn() { fail Damage.stale_log }
+  }
 }
 
 // Removes the pages that were added since the checkpoint, which redo brings back. Writing over them
@@ -27,26 +64,61 @@ fn PageFile.cut_new_pages(self, history: History) {
 
 fn PageFile.page_count(self) -> Size { @file.size().ceil_div(@layout.page_size) }
 
-pub fn PageFile.read(self, id: PageId) -> Page {
-  stored = @file.read_exact(id * @layout.page_size, @layout.page_size) else fail Damage.page(id)
-  decode(id, stored) else fail Damage.page(id)
+pub fn PageFile.read(self, id: PageId) -> Page { (@try_read(id) else fail Damage.page(id)).page }
+
+fn PageFile.try_read(self, id: PageId) -> Stored? {
+  decode(id, try @file.read_exact(id * @layout.page_size, @space(id)))
 }
 
-pub fn PageFile.write(self, id: PageId, page: Page) {
-  var stored = encode(id, page)
-  if stored.size > @layout.page_size { panic("a page holds no more than its capacity") }
-  stored.grow_to(@layout.page_size, 0)
-  @file.write_at(id * @layout.page_size, stored)
+pub fn PageFile.write(edit self, id: PageId, stored: Stored) {
+  if not @is_unsettled {
+    @save_mark(Mark { checkpoint_lsn: @checkpoint_lsn, is_settled: false })
+  }
+
+  var framed = encode(id, stored)
+  if framed.size > @space(id) { panic("a page holds no more than its capacity") }
+  framed.grow_to(@space(id), 0)
+  @file.write_at(id * @layout.page_size, framed)
+}
+
+fn PageFile.space(self, id: PageId) -> Int {
+  if id == header_id { mark_offset } else { @layout.page_size }
 }
 
 pub fn PageFile.sync(self) { @file.sync() }
 
-pub fn encode(id: PageId, page: Page) -> List<u8> {
-  Frame { stamp: id, payload: bytes.encode(page) }.encode()
+// Syncs the file for the checkpoint that's about to be logged under this number.
+pub fn PageFile.settle(edit self, checkpoint_lsn: Lsn) {
+  @save_mark(Mark { checkpoint_lsn, is_settled: true })
 }
 
-fn decode(id: PageId, stored: [u8]) -> Page? {
+fn PageFile.save_mark(edit self, mark: Mark) {
+  framed = Frame { stamp: mark.checkpoint_lsn, payload: [if mark.is_settled { 1 } else { 0 }] }
+  @file.write_at(mark_offset, framed.encode())
+  @file.sync()
+  @checkpoint_lsn = mark.checkpoint_lsn
+  @is_unsettled = not mark.is_settled
+}
+
+// Returns none if the mark is torn, or has never been written.
+fn PageFile.read_mark(self) -> Mark? {
+  stored = try @file.read_exact(mark_offset, frame.header_size + 1)
+  framed = try frame.decode(stored)
+  Mark { checkpoint_lsn: framed.stamp, is_settled: framed.payload == [1] }
+}
+
+pub fn encode(id: PageId, stored: Stored) -> List<u8> {
+  var payload = bytes.encode(stored.page)
+  payload.put_le64(u64(stored.lsn))
+  Frame { stamp: id, payload }.encode()
+}
+
+fn decode(id: PageId, stored: [u8]) -> Stored? {
   framed = try frame.decode(stored)
   if framed.stamp != id { return none }
-  bytes.try_decode<Page>(framed.payload)
+  var end = 0
+  page = try bytes.try_decode_at<Page>(framed.payload, edit end)
+
+  // The first release wrote no number after the page.
+  Stored { page, lsn: try Size.of(framed.payload.le64(end) else 0) }
 }

@@ -6,7 +6,7 @@ import ./batches { Batches }
 import ./damage { Damage }
 import ./node { Node }
 import ./page { Branch, Header, Layout, Leaf, Page, PageId, header_id }
-import ./page_file { PageFile }
+import ./page_file { PageFile, Stored }
 import ./record { Checkpoint, Image, Record }
 import ./wal { History, Lsn, Wal }
 
@@ -126,21 +126,25 @@ pub fn Pager.sync_log(edit self) { @wal.sync() }
 
 // Syncs the log, and then writes and syncs every changed page.
 pub fn Pager.flush(edit self) {
+  @write_changed_pages()
+  @file.sync()
+}
+
+fn Pager.write_changed_pages(edit self) {
   @wal.sync()
   for index in 0..@cache.size() {
     entry = @cache.entries[index]
-    if entry.value.dirty_lsn is none { continue }
-    @write_page(entry.key, entry.value)
+    lsn = entry.value.dirty_lsn else continue
+    @write_page(entry.key, Stored { page: entry.value.page, lsn })
     @cache.value(index).dirty_lsn = none
   }
-
-  @file.sync()
 }
 
 // Saves every page, and starts a new log with just what the open batches need.
 pub fn Pager.checkpoint(edit self, batches: Batches) {
   page_count = @header().page_count
-  @flush()
+  @write_changed_pages()
+  @file.settle(@wal.next_lsn)
   @wal.start_over(Checkpoint { layout: @layout, page_count, batches })
   @wal.sync()
   @imaged = Set()
@@ -160,11 +164,11 @@ fn Pager.evict(edit self) {
   (id, cached) = @cache.pop_oldest() else panic("a full cache has a page")
   lsn = cached.dirty_lsn else return
   if lsn >= @wal.synced_below { @wal.sync() }
-  @write_page(id, cached)
+  @write_page(id, Stored { page: cached.page, lsn })
 }
 
-fn Pager.write_page(self, id: PageId, cached: Cached) {
-  require cached.dirty_lsn is some(lsn) and lsn < @wal.synced_below
+fn Pager.write_page(edit self, id: PageId, stored: Stored) {
+  require stored.lsn < @wal.synced_below
 
-  @file.write(id, cached.page)
+  @file.write(id, stored)
 }

@@ -1,5 +1,7 @@
+import bytes
 import system { FakeDisk }
 import ./batches { Change }
+import ./frame { Frame }
 
 with Fs, Disk, FileInfo, FileControl = FakeDisk.new()
 
@@ -62,4 +64,43 @@ test "pages that the log couldn't bring back aren't cut off" {
   io.open_to_write("pages").add("a page that the log knows nothing of")
   expect open(".", 8) fails Damage.stale_log
   expect io.read("pages").ends_with("nothing of")
+}
+
+test "a log that has lost just the last record of a page is reported, even if the mark is torn" {
+  var pager = with_one_update()
+  pager.sync_log()
+  older_log = io.read("log")
+  _ = pager.log(:update("ann", Change { key: "b", before: none, page: 1 }, "report"))
+  pager.flush()
+  if each(false, true) {
+    io.open_to_write("pages").write_at(page_file.mark_offset, "torn")
+  }
+
+  expect open(".", 8) succeeds
+
+  io.save("log", older_log)
+  expect open(".", 8) fails Damage.stale_log
+}
+
+test "a power cut can't keep an evicted page, and lose the mark that has it checked" {
+  var pager = with_one_update(cache_pages: 1)
+  older_log = io.read("log")
+  _ = pager.header()
+  Disk.restart(each(0..20))
+  io.save("log", older_log)
+  if io.read("pages").contains("report") { expect open(".", 8) fails Damage.stale_log }
+}
+
+test "a page file with no mark and no records' numbers is still read" {
+  var pager = with_one_update()
+  pager.checkpoint(Batches.new())
+  var pages = List<u8>()
+  for id in 0..2 {
+    pages += Frame { stamp: id, payload: bytes.encode(pager.page(id)) }.encode()
+    pages.grow_to((id + 1) * 256, 0)
+  }
+
+  io.save("pages", pages)
+  pager = reopened()
+  expect pager.leaf(1).get("a") == "report"
 }

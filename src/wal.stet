@@ -25,6 +25,9 @@ pub fn History.is_clean(self) -> Bool {
   @records.is_empty() and @checkpoint.batches.open.is_empty() and @torn_size == 0
 }
 
+// The number of the first record that the log doesn't have.
+pub fn History.next_lsn(self) -> Lsn { @checkpoint_lsn + 1 + @records.size }
+
 // A run adds only to a file that it has saved itself. An earlier run's may have a torn end, or
 // bytes that read back though their sync failed, so its whole frames are `unsaved` until copied.
 type Storage = unsaved(frames: List<u8>) | saved(io.File)
@@ -51,7 +54,7 @@ pub fn open(path: Path) -> (Wal, History) {
   var stored = io.read(path)
   history = parse(stored)
   stored.truncate(stored.size - history.torn_size)
-  next_lsn = history.checkpoint_lsn + 1 + history.records.size
+  next_lsn = history.next_lsn()
   (Wal { path, storage: :unsaved(stored), buffer_lsn: next_lsn, next_lsn }, history)
 }
 
