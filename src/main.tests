@@ -145,6 +145,17 @@ test "an older copy of the log is reported, with or without records to redo" wit
   })
 }
 
+test "an older copy of the page file is reported" with scenarios {
+  with_tree(() => {
+    fill_several_leaves()
+    _ = run_script(each("", "x begin; x put a X; flush; crash"))
+    older_pages = stored("pages")
+    _ = run_script("b begin; b put z NEWER; b commit")
+    write_file("db/pages", older_pages)
+    expect_damage("the page file is older than the log")
+  })
+}
+
 test "get, tree and check show what's stored" with scenarios {
   with_tree(() => {
     _ = run_command("run db key-moved")

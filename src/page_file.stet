@@ -37,10 +37,11 @@ pub fn open(path: Path, history: History) -> PageFile {
   pages
 }
 
-// Fails if a page has a change that the log has lost, which recovery would never undo. This can't
-// wait until the page is read, since new records would by then have taken the lost ones' numbers.
+// Fails if the pages lack changes that redo wouldn't repeat, or have some that the log has lost.
+// It can't wait until a page is read, since new records would by then have the lost ones' numbers.
 fn PageFile.check_against(self, history: History) {
   if @read_mark() is some(mark) {
+    if mark.checkpoint_lsn < history.checkpoint_lsn { fail Damage.stale_pages }
     if mark.checkpoint_lsn > history.next_lsn() { fail Damage.stale_log }
     if mark.is_settled { return }
   }
