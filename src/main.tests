@@ -173,6 +173,20 @@ test "get, tree and check show what's stored" with scenarios {
   })
 }
 
+test "keys outside ASCII are ordered and limited by their bytes" with scenarios {
+  with_tree(() => {
+    puts = "😀 ～ é z Z éééééééé éééééééée".words().map(key => "zoë put {key} naïve").join("; ")
+    expect run_script("zoë begin; {puts}; zoë get é; zoë commit").stdout.lines() == [
+      "zoë can't put éééééééée: a key can have at most 16 bytes",
+      "zoë reads é: naïve",
+      "zoë committed",
+    ]
+    expect run_command("scan db").stdout.replace(" naïve\n", " ") == "Z z é éééééééé ～ 😀 "
+    expect run_command("scan db --from éé --before 😀").stdout == "éééééééé naïve\n～ naïve\n"
+    expect run_command("get db 😀") == CommandResult { stdout: "naïve\n" }
+  })
+}
+
 test "an abandoned batch's pages stay until they're compacted" with scenarios {
   with_tree(() => {
     long = "v".repeat(73)

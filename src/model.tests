@@ -6,7 +6,7 @@ import system { FakeDisk }
 import ./engine { Engine, Refusal, Settings }
 import ./helpers { Transcript }
 import ./node { KeyRange }
-import ./page { Layout }
+import ./page { Layout, PageSize }
 import ./pager { Crashed }
 import ./trace { Trace }
 
@@ -15,34 +15,72 @@ with Trace = Transcript {}, Fs, Disk, FileInfo, FileControl = FakeDisk.new()
 // A batch's changes are kept aside until it commits.
 type Model { committed: Map<Text, Text> = Map(), pending: Map<Text, Map<Text, Text?>> = Map() }
 
-fn Model.set(edit self, worker: Str, key: Str, value: Text?) -> Refusal? {
-  for other, changes in @pending {
-    if other != worker and changes.has(key) { return :held_by(other) }
+// What a worker is told when it reads a key.
+type Reading = value(Text?) | refused(Refusal)
+
+fn Model.get(self, worker: Str, key: Str) -> Reading {
+  for owner, changes in @pending {
+    if not changes.has(key) { continue }
+    return if owner == worker { :value(changes[key]) } else { :refused(:held_by(owner)) }
   }
 
-  edit mine = @pending[worker]
-  exists = if mine.has(key) { mine[key] is not none } else { @committed.has(key) }
-  if value is none and not exists { return :no_such_key }
-  mine[key] = value
+  :value(@committed.get(key))
+}
+
+fn Model.set(edit self, worker: Str, key: Str, value: Text?) -> Refusal? {
+  match @get(worker, key) {
+    :refused(refusal) => return refusal
+    :value(none) if value is none => return :no_such_key
+    :value(_) => @pending[worker][key] = value
+  }
+
   none
 }
 
-fn Model.after_commit(self, worker: Str) -> Map<Text, Text> {
+// Returns the entries that there would be if these workers committed.
+fn Model.after_commits(self, workers: [Text]) -> Map<Text, Text> {
   var entries = @committed
-  for key, value in @pending[worker] {
-    if value is some(text) { entries[key] = text } else { _ = entries.swap_remove(key) }
+  for worker in workers {
+    for key, value in @pending[worker] {
+      if value is some(text) { entries[key] = text } else { _ = entries.swap_remove(key) }
+    }
   }
 
   entries
 }
 
 // `in_doubt` is the outcome of a commit that has been asked for, and not yet acknowledged.
-type Trial { rng: Rng, model: Model = Model {}, in_doubt: Map<Text, Text>? = none, steps: Int = 0 }
-
-fn Trial.new(seed: Int) -> Trial {
-  engine.create("db", Layout { page_size: 256 })
-  Trial { rng: random.new(seed) }
+type Trial {
+  rng: Rng,
+  page_size: PageSize,
+  model: Model = Model {},
+  in_doubt: Map<Text, Text>? = none,
+  steps: Int = 0,
 }
+
+fn Trial.new(seed: Int, page_size: PageSize = 256) -> Trial {
+  engine.create("db", Layout { page_size })
+  Trial { rng: random.new(seed), page_size }
+}
+
+// Characters of one to four bytes. The last two would sort the other way around in UTF-16.
+const key_prefixes: List<Text> = ["", "z", "é", "～", "😀"]
+
+// There are 50 keys, and the longest are as long as a key can be.
+fn Trial.random_key(edit self) -> Text {
+  number = @rng.below(50)
+  padded("{key_prefixes[number % 5]}{number}", number % 17 * @page_size / 256)
+}
+
+// The longest value just fits with the longest key. Large pages get many short values too.
+fn Trial.random_value(edit self) -> Text {
+  max_size = @page_size * 7 / 16 - 38 - @page_size / 16
+  is_short = @page_size > 256 and @rng.below(2) == 0
+  limit = if is_short { min(200, max_size) } else { max_size }
+  padded("{@steps}ñ", @rng.below(limit + 1))
+}
+
+fn padded(text: Str, size: Int) -> Text { "{text}{"-".repeat(max(size - text.size, 0))}" }
 
 fn Trial.step(edit self, edit store: Engine) {
   @steps += 1
@@ -59,43 +97,54 @@ fn Trial.step(edit self, edit store: Engine) {
     3 if @rng.below(4) == 0 => store.compact()
     else => @change_a_key(edit store, worker)
   }
+
+  // Any worker may read, whether or not it has a batch open.
+  @check_reading(edit store, "worker{@rng.below(5)}", @random_key())
+}
+
+fn Trial.check_reading(self, edit store: Engine, worker: Str, key: Str) {
+  reading = Reading.value(store.get(worker, key)) catch Refusal(reason) { Reading.refused(reason) }
+  expect reading == @model.get(worker, key)
 }
 
 fn Trial.change_a_key(edit self, edit store: Engine, worker: Str) {
-  number = @rng.below(50)
-  key = "{number}".pad_end(number % 17, '-')
+  key = @random_key()
 
   // Spells of growing and shrinking take turns, which splits and merges pages at every level.
   is_delete = @rng.below(10) < if @steps / 150 % 2 == 0 { 1 } else { 9 }
-  value: Text? = if is_delete { none } else { "{@steps}".pad_end(@rng.below(59), '.') }
+  value: Text? = if is_delete { none } else { @random_value() }
   var refusal: Refusal? = none
   store.set(worker, key, value) catch Refusal(reason) { refusal = reason }
   expect refusal == @model.set(worker, key, value)
+  @check_reading(edit store, worker, key)
 }
 
 fn Trial.commit(edit self, edit store: Engine, worker: Str) {
-  @in_doubt = @model.after_commit(worker)
+  @in_doubt = @model.after_commits([worker])
   store.commit(worker)
   @in_doubt = none
-  @model.committed = @model.after_commit(worker)
+  @model.committed = @model.after_commits([worker])
   _ = @model.pending.swap_remove(worker)
 }
 
 fn Trial.roll_back(edit self, edit store: Engine, worker: Str) {
-  before = leaf_starts(edit store)
+  before = @check_leaves(edit store)
   store.roll_back(worker)
   _ = @model.pending.swap_remove(worker)
-  after = leaf_starts(edit store)
+  after = @check_leaves(edit store)
   expect after.has_all(before)
 }
 
+// Checks that the tree is sound, and holds the committed entries with every open batch's changes.
 // Returns each leaf's number and low key, which only a merge can take away.
-fn leaf_starts(edit store: Engine) -> Set<(Int, Text)> {
-  var starts = Set<(Int, Text)>()
-  _ = store.survey((position, found) => if found is :leaf(_) {
+fn Trial.check_leaves(self, edit store: Engine) -> Set<(Int, Text)> {
+  var starts = Set<(Int, Text)>(), entries = Map<Text, Text>()
+  _ = store.survey((position, found) => if found is :leaf(leaf) {
     starts.add((Int(position.id), position.range.low))
+    for entry in leaf.entries { entries[entry.key] = entry.value }
   })
 
+  expect entries == @model.after_commits(@model.pending.keys())
   starts
 }
 
@@ -103,7 +152,7 @@ fn leaf_starts(edit store: Engine) -> Set<(Int, Text)> {
 fn Trial.check_recovered(edit self, edit store: Engine) {
   var found = Map<Text, Text>()
   store.scan(KeyRange {}, (key, value) => { found[key] = value })
-  expect found.keys().is_sorted()
+  expect found.keys().map(key => copy key.bytes).is_sorted()
   summary = store.survey((_, _) => {})
   expect summary.entries == found.size
   if @in_doubt.take() == found { @model.committed = found }
@@ -116,6 +165,7 @@ fn Trial.session(edit self, settings: Settings, steps: Int) {
   var store = engine.open("db", settings)
   @check_recovered(edit store)
   for _ in 0..steps { @step(edit store) }
+  _ = @check_leaves(edit store)
 }
 
 fn Trial.random_settings(edit self) -> Settings {
@@ -134,33 +184,50 @@ test "a long run meets every kind of undo, and agrees with the model" {
   }
 }
 
+fn Trial.run_with_crashes(edit self) {
+  for round in 0..12 {
+    // Every other crash comes early enough to interrupt the recovery from the one before.
+    crash_after = 1 + @rng.below(if round % 2 == 0 { 150 } else { 10 })
+    @session(Settings { ..@random_settings(), crash_after }, 150) catch Crashed(_) {}
+  }
+
+  @session(Settings {}, 0)
+}
+
+fn Trial.run_with_disk_faults(edit self) {
+  Disk.garbles_torn_writes = true
+  for _ in 0..12 {
+    is_power_cut = @rng.below(2) == 0
+    delay = @rng.below(80)
+    if is_power_cut { Disk.power_loss_after = delay } else { Disk.failing_changes = [delay] }
+    @session(@random_settings(), 100) catch io.Error(_) {}
+    if is_power_cut { Disk.restart(@rng.below(1000)) }
+    Disk.power_loss_after = -1
+    Disk.failing_changes = []
+  }
+
+  Disk.restart(@rng.below(1000))
+  @session(Settings {}, 0)
+}
+
 test "a crash after any record leaves the committed entries" (seed: Int) {
   set_time_limit(120s)
   var trial = Trial.new(seed)
-  for round in 0..12 {
-    // Every other crash comes early enough to interrupt the recovery from the one before.
-    crash_after = 1 + trial.rng.below(if round % 2 == 0 { 150 } else { 10 })
-    trial.session(Settings { ..trial.random_settings(), crash_after }, 150) catch Crashed(_) {}
-  }
-
-  trial.session(Settings {}, 0)
+  trial.run_with_crashes()
 }
 
 test "power cuts and failing writes lose no acknowledged commit" (seed: Int) {
   set_time_limit(120s)
   var trial = Trial.new(seed)
-  Disk.garbles_torn_writes = true
-  for _ in 0..12 {
-    is_power_cut = trial.rng.below(2) == 0
-    delay = trial.rng.below(80)
-    if is_power_cut { Disk.power_loss_after = delay } else { Disk.failing_changes = [delay] }
-    settings = trial.random_settings()
-    trial.session(settings, 100) catch io.Error(_) {}
-    if is_power_cut { Disk.restart(trial.rng.below(1000)) }
-    Disk.power_loss_after = -1
-    Disk.failing_changes = []
-  }
+  trial.run_with_disk_faults()
+}
 
-  Disk.restart(trial.rng.below(1000))
-  trial.session(Settings {}, 0)
+test "larger pages agree with the model too, through crashes and disk faults" {
+  set_time_limit(120s)
+  var trial = Trial.new(each(0..3), page_size: each(512, 1024, 4096, 16_384, 65_536))
+  trial.run_with_crashes()
+  trial.run_with_disk_faults()
+  for words in ["split page", "merge page", "found by search"] {
+    expect Trace.lines.any(line => line.contains(words))
+  }
 }
