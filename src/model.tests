@@ -3,6 +3,7 @@
 import io
 import random { Rng }
 import system { FakeDisk }
+import ./damage { Damage }
 import ./engine { Engine, Refusal, Settings }
 import ./helpers { Transcript }
 import ./node { KeyRange }
@@ -148,13 +149,18 @@ fn Trial.check_leaves(self, edit store: Engine) -> Set<(Int, Text)> {
   starts
 }
 
-// Checks that the tree is sound, and holds exactly the committed entries.
-fn Trial.check_recovered(edit self, edit store: Engine) {
+// Checks that the tree is sound, and returns its entries.
+fn entries_of(edit store: Engine) -> Map<Text, Text> {
   var found = Map<Text, Text>()
   store.scan(KeyRange {}, (key, value) => { found[key] = value })
   expect found.keys().map(key => copy key.bytes).is_sorted()
   summary = store.survey((_, _) => {})
   expect summary.entries == found.size
+  found
+}
+
+fn Trial.check_recovered(edit self, edit store: Engine) {
+  found = entries_of(edit store)
   if @in_doubt.take() == found { @model.committed = found }
   expect found == @model.committed
   @model.pending = Map()
@@ -231,3 +237,39 @@ test "larger pages agree with the model too, through crashes and disk faults" {
     expect Trace.lines.any(line => line.contains(words))
   }
 }
+
+type LogLoss = flipped_bit | cut_short | older_copy
+
+// Commits can be lost with the log's end, but only whole, and only the latest ones.
+test "a log that has lost its end is reported, or else leaves an earlier commit's entries" (
+  seed: Int,
+  loss: LogLoss,
+) {
+  set_time_limit(120s)
+  var trial = Trial.new(seed), logs = List<List<u8>>(), states = List<Map<Text, Text>>()
+  trial.session(Settings {}, 60)
+  var store = engine.open("db", trial.random_settings())
+  trial.check_recovered(edit store)
+  for _ in 0..=trial.rng.below(60) {
+    logs.push(io.read("db/log"))
+    states.push(trial.model.committed)
+    trial.step(edit store)
+  }
+
+  states.push(trial.model.committed)
+  crash(store)
+  if trial.rng.below(2) == 0 { Disk.restart(trial.rng.below(1000)) }
+
+  var log = io.read("db/log")
+  match loss {
+    :flipped_bit => log[log.size - 1 - trial.rng.below(20)] ^= 1
+    :cut_short => log.truncate(log.size - 1 - trial.rng.below(log.size))
+    :older_copy => log = logs[trial.rng.below(logs.size)]
+  }
+
+  io.save("db/log", log)
+  store = engine.open("db") catch Damage(_) { return }
+  expect states.has(entries_of(edit store))
+}
+
+fn crash(take _store: Engine) {}
