@@ -22,8 +22,9 @@
 - A batch can still commit after one of its steps was refused. The run then exits with 1.
 - A page that a delete or a shorter value leaves under a quarter full merges with a neighbor that has
   the same parent, if they fit on one page. Freed pages are used again, but the file never shrinks.
-- The log starts over at a checkpoint: after a run or a recovery, and whenever it has grown by 32 MiB
-  (or by the size of the last checkpoint, if that's more). So `log` has most to show after a crash.
+- The log starts over at a checkpoint: after a run or a recovery, and whenever a batch's record finds
+  that it has grown by 32 MiB (or by the size of the last checkpoint, if that's more). Splits and
+  merges, even a whole `compact`, don't start one. So `log` has most to show after a crash.
 - Recovery, and the end of a run, roll back open batches in order of their workers' names.
 - A commit that a crash or a disk error cuts off before it's acknowledged is kept whole or not at all.
 - Damaged files are reported and not repaired, and so is a log that has lost a record that a page

@@ -124,6 +124,55 @@ test "a refused step logs nothing" {
   expect engine.pager.wal.next_lsn == next_lsn
 }
 
+test "a page merges once a shorter value leaves it under a quarter full, and no sooner" {
+  var engine = empty_engine()
+  engine.save("ann", "a b c")
+  engine.save("ann", "b", none)
+
+  // With its key and its overhead, this value takes exactly a quarter of the page's 160 bytes.
+  engine.start("ann", "c", "v".repeat(33))
+  expect engine.leaves() == "1:a 2:c"
+  engine.set("ann", "c", "v".repeat(32))
+  expect engine.leaves() == "1:ac"
+}
+
+test "a sparse page isn't merged by a change that doesn't shrink it" {
+  var engine = empty_engine()
+  engine.start("ann", "a b c")
+  engine.roll_back("ann")
+  engine.start("bob", "a", "short")
+  engine.set("bob", "a", each("equal", "longer"))
+  expect engine.leaves() == "1:a 2:"
+}
+
+// Returns how far the log had grown, and how large its checkpoint was, each time that it was
+// started over during this many changes. It's measured just before the change that did it.
+fn Engine.checkpoints_during(edit self, changes: Int) -> List<(Int, Int)> {
+  var found = List<(Int, Int)>()
+  @start("ann", "a", "")
+  for _ in 0..changes {
+    (growth, checkpoint_size) = (Int(@pager.wal.growth), Int(@pager.wal.checkpoint_size))
+    @set("ann", "a", "value")
+    if @pager.wal.growth < growth { found.push((growth, checkpoint_size)) }
+  }
+
+  found
+}
+
+test "the log starts over at its limit, or at the size of its checkpoint if that's more" {
+  create("db", Layout { page_size: 256 })
+  var engine = open("db", Settings { checkpoint_bytes: 1000 })
+  checkpoints = engine.checkpoints_during(1000)
+  expect checkpoints.count(((_, size)) => size < 1000) >= 2
+  expect checkpoints.count(((_, size)) => size > 2000) >= 2
+  for (growth, size) in checkpoints {
+    expect max(1000, size) - 50 < growth < max(1000, size)  // A change takes under 50 bytes.
+  }
+
+  engine.commit("ann")
+  expect wal.open("db/log").1.records.size < 1000
+}
+
 // Drops the engine, with its cache and its unsynced log.
 fn crash(take _engine: Engine) { Trace.lines = [] }
 
