@@ -29,6 +29,13 @@ pub proof fn no_key_is_shared(batches: Batches, first: Text, second: Text) {
   }
 }
 
+// Whether every batch but this worker's is as it was.
+pub spec fn Batches.keeps_others(self, before: Batches, worker: Str) -> Bool {
+  every other: Text {
+    other == worker or @open.get(other) == before.open.get(other)
+  }
+}
+
 pub fn Batches.new() -> Batches { Batches { open: Map(), owners: Map() } }
 
 // Returns the worker that holds the key, unless it's free or is this worker's own.
@@ -57,6 +64,10 @@ pub fn Batches.add_change(edit self, worker: Str, take change: Change) {
 pub fn Batches.next_to_undo(self, worker: Str) -> Change? {
   require @open.has(worker)
   claim if result is some(change) { @open[worker].changes.has(change) }
+  claim if result is some(change) {
+    change == @open[worker].changes[@open[worker].changes.size - 1 - @open[worker].undone]
+  }
+
   claim (result is none) == (@open[worker].undone == @open[worker].changes.size)
 
   batch = @open[worker]

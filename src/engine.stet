@@ -10,7 +10,7 @@ import ./survey { Position, Summary }
 import ./trace { Trace }
 import ./tree
 import ./undo
-import ./wal { History, Wal }
+import ./wal { History, Logged, Wal }
 
 pub const default_cache_pages = 4096
 
@@ -39,6 +39,8 @@ pub fn create(folder: Path, layout: Layout) {
 
 // Waits until no other Engine has the folder open, and recovers if the last one didn't finish.
 pub fn open(folder: Path, settings: Settings = Settings {}) -> Engine {
+  claim if succeeds { result.batches.open.is_empty() }
+
   lock = io.lock("{folder}/")
   (pages, history) = pager.open(folder, settings.cache_pages)
   var engine = Engine {
@@ -59,21 +61,42 @@ pub fn recover(folder: Path, settings: Settings = Settings {}) { _engine = open(
 // Repeats all that was logged, committed or not, so that each page is as it was at the crash. Then
 // the batches that are still open can be rolled back in the usual way.
 fn Engine.recover(edit self, history: History) {
-  Trace.note(:recovery(history.checkpoint_lsn, history.records.size))
-  if history.torn_size > 0 { Trace.note(:torn_log(history.torn_size)) }
-  for logged in history.records {
-    Trace.note(:redo(logged))
-    @pager.apply(logged.lsn, logged.record)
-    @track(logged.record)
+  claim if succeeds { @batches.open.is_empty() }
+
+  // Each record is redone once, in order, before any batch is rolled back.
+  claim before Engine.redo(_, logged) { history.records.get(Engine.redo.calls.size) == logged }
+  claim before Engine.roll_back(_, _) { Engine.redo.calls.size == history.records.size }
+  claim if succeeds {
+    Engine.redo.calls.size == history.records.size and Engine.redo never failed
   }
 
-  for worker in @active_workers() {
+  Trace.note(:recovery(history.checkpoint_lsn, history.records.size))
+  if history.torn_size > 0 { Trace.note(:torn_log(history.torn_size)) }
+  for logged in history.records { @redo(logged) }
+
+  workers = @active_workers()
+  for at, worker in workers {
+    invariant every other, _ in @batches.open { workers[at..].has(other) }
+
     Trace.note(:uncommitted(worker))
     @roll_back(worker)
   }
 
   @pager.checkpoint(@batches)
   Trace.note(:recovered)
+}
+
+fn Engine.redo(edit self, logged: Logged) {
+  // The pages get the record, and a batch that has committed is no longer open to be rolled back.
+  claim if succeeds {
+    any Pager.apply(_, lsn, record) returned _ { lsn == logged.lsn and record == logged.record }
+  }
+
+  claim if succeeds and logged.record is :commit(worker) { not @batches.open.has(worker) }
+
+  Trace.note(:redo(logged))
+  @pager.apply(logged.lsn, logged.record)
+  @track(logged.record)
 }
 
 pub fn Engine.begin(edit self, worker: Str) {
@@ -89,6 +112,19 @@ pub fn Engine.get(edit self, worker: Str, key: Str) -> Text? {
 
 // Gives the key a value, or deletes it if the value is none.
 pub fn Engine.set(edit self, worker: Str, key: Str, value: Str?) {
+  // The batch gains one change, which has the value that the tree gave for the key beforehand.
+  claim if succeeds {
+    (old @batches).open.get(worker) is some(earlier)
+      and @batches.open.get(worker) is some(own)
+      and own.changes.last() is some(change)
+      and own.changes == earlier.changes + [change]
+      and change.key == key
+      and any tree.get(_, asked) returned found { asked == key and found == change.before }
+  }
+
+  claim before tree.get(_, _) { not Engine.log called }
+  claim @batches.keeps_others(old @batches, worker)
+
   if not @batches.open.has(worker) { fail Refusal.no_batch }
   if value is some(text) { check_size(@pager.layout, key, text) }
   before = @get(worker, key)
@@ -121,6 +157,8 @@ pub fn Engine.commit(edit self, worker: Str) {
 }
 
 pub fn Engine.abort(edit self, worker: Str) {
+  claim if succeeds { Engine.roll_back(_, worker) returned _ }
+
   if not @batches.open.has(worker) { fail Refusal.no_batch }
   @roll_back(worker)
 }
@@ -133,15 +171,39 @@ pub fn Engine.roll_back(edit self, worker: Str) {
     who == worker and engine.batches.open.get(worker) is some(own) and own.changes.has(change)
   }
 
+  // Each change that's left is undone once, newest first, and only then is the batch ended.
+  spec changes = (old @batches).open[worker].changes
+  spec left = changes.size - (old @batches).open[worker].undone
+  claim before Engine.undo(_, _, change) {
+    changes.get(left - 1 - Engine.undo.calls.size) == change
+  }
+
+  claim before Engine.log(_, record) {
+    if record is :rolled_back(_) { Engine.undo.calls.size == left }
+  }
+
+  claim if succeeds { Engine.undo.calls.size == left and Engine.undo never failed }
+  claim if succeeds { not @batches.open.has(worker) }
+  claim @batches.keeps_others(old @batches, worker)
+
   batch = @batches.open[worker]
   Trace.note(:rollback(worker, batch.left_to_undo(), batch.undone))
-  while @batches.next_to_undo(worker) is some(change) { @undo(worker, change) }
+  while @batches.next_to_undo(worker) is some(change) {
+    invariant @batches.keeps_others(old @batches, worker)
+    invariant @batches.open.get(worker) is some(own)
+      and own.changes == changes
+      and changes.size - own.undone == left - Engine.undo.calls.size
+
+    @undo(worker, change)
+  }
+
   @log(:rolled_back(worker))
 }
 
 fn Engine.undo(edit self, worker: Str, change: Change) {
   // It logs the key's old value, on the original page if the rule allows, and else after a search.
   claim if succeeds { Engine.log returned _ and undo.obstacle returned _ }
+  claim Engine.log.calls.size <= 1
   claim before undo.obstacle(_, judged, about) {
     about == change
       and any Pager.page(_, id) returned found { id == change.page and found == judged }
@@ -202,6 +264,10 @@ pub fn Engine.checkpoint(edit self) {
 }
 
 fn Engine.log(edit self, record: Record) {
+  claim if succeeds {
+    Wal.append(_, record) returned _ and Pager.apply(_, _, record) returned _
+  }
+
   _ = @pager.log(record)
   @track(record)
 
