@@ -49,6 +49,12 @@ pub fn Node.get(self, key: Str) -> read V? {
 // Returns the value of the last entry whose key isn't above this one.
 pub fn Node.value_at_or_before(self, key: Str) -> read V? {
   from self
+  claim (result is none) == @entries.all(entry => entry.key > key)
+  claim every entry in @entries {
+    if entry.key <= key and @entries.all(other => other.key <= entry.key or other.key > key) {
+      result is some(value) and identical(value, entry.value)
+    }
+  }
 
   entry = try @entries.get(@entries.partition_point(each => each.key <= key) - 1)
   entry.value

@@ -1,38 +1,71 @@
 // The B+ tree. Each change to its shape is logged as one action, which leaves a whole, valid tree.
 import ./damage { Damage }
+import ./links { child_for }
 import ./node { KeyRange, Node }
 import ./page { Branch, Header, Leaf, Page, PageId, header_id }
 import ./pager { Pager }
 import ./record { Action, Image, Siblings }
 import ./trace { Trace }
 
-// Returns the pages from the root down to the key's leaf.
-fn path_to(edit pager: Pager, key: Str) -> List<PageId> {
+// The pages from the root down to a leaf, and what that leaf holds.
+type Route { path: List<PageId>, leaf: Frozen<Leaf> }
+
+fn search(edit pager: Pager, key: Str) -> Route {
+  // It ends at a leaf that covers the key.
+  claim if succeeds {
+    result.leaf.range.covers(key)
+      and last Pager.page(_, id) returned :leaf(leaf)
+      and result.path.last() == id
+      and leaf == result.leaf
+  }
+
+  // It starts at the root, and leaves each branch by the child for the key.
+  claim if succeeds {
+    any Pager.header(_) returned header { result.path.first() == header.root }
+  }
+
+  claim if succeeds {
+    every depth in 1..result.path.size { leads(result.path[depth - 1], key, result.path[depth]) }
+  }
+
   var path = List<PageId>(), id = pager.header().root
   loop {
+    invariant any Pager.header(_) returned header { (path.first() else id) == header.root }
+    invariant every depth in 1..path.size { leads(path[depth - 1], key, path[depth]) }
+    invariant if path.last() is some(parent) { leads(parent, key, id) }
+
     page = pager.page(id)
     if path.has(id) or not page.covers(key) { fail Damage.page(id) }
     path.push(id)
-    :branch(branch) = page else return path
-    id = branch.value_at_or_before(key) else fail Damage.page(id)
+    match page {
+      :leaf(leaf) => return Route { path, leaf }
+      :branch(branch) => id = child_for(branch, key) else fail Damage.page(id)
+      :header(_) | :free(_) => fail Damage.page(id)
+    }
   }
 }
 
-fn find_leaf(edit pager: Pager, key: Str) -> Frozen<Leaf> {
-  path = path_to(edit pager, key)
-  pager.leaf(path[path.size - 1])
+// Whether this page was read as a branch whose child for the key is that one.
+spec fn leads(parent: PageId, key: Str, child: PageId) -> Bool {
+  any Pager.page(_, id) returned page {
+    id == parent and page is :branch(branch) and child_for(branch, key) == child
+  }
 }
 
 pub fn get(edit pager: Pager, key: Str) -> Text? {
-  leaf = find_leaf(edit pager, key)
-  leaf.get(key)
+  claim if succeeds {
+    last search(_, sought) returned route and sought == key and result == route.leaf.get(key)
+  }
+
+  route = search(edit pager, key)
+  route.leaf.get(key)
 }
 
 // Visits each key in the range, in order, with its value.
 pub fn scan(edit pager: Pager, range: KeyRange, visit: fn(Str, Str)) {
   var next = range.low
   while range.covers(next) {
-    leaf = find_leaf(edit pager, next)
+    leaf = search(edit pager, next).leaf
     for entry in leaf.entries {
       if range.covers(entry.key) { visit(entry.key, entry.value) }
     }
@@ -43,11 +76,16 @@ pub fn scan(edit pager: Pager, range: KeyRange, visit: fn(Str, Str)) {
 
 // Returns the key's leaf, after any splits that it takes for the value to fit there.
 pub fn make_room(edit pager: Pager, key: Str, value: Str?) -> PageId {
+  claim if succeeds {
+    last Pager.page(_, id) returned :leaf(leaf)
+      and id == result
+      and leaf.range.covers(key)
+      and pager.layout.fits(leaf, key, value)
+  }
+
   loop {
-    path = path_to(edit pager, key)
-    id = path[path.size - 1]
-    leaf = pager.leaf(id)
-    if pager.layout.fits(leaf, key, value) { return id }
+    Route { path, leaf } = search(edit pager, key)
+    if pager.layout.fits(leaf, key, value) { return path[path.size - 1] }
     split(edit pager, path[..splittable_depth(edit pager, path) + 1])
   }
 }
@@ -98,14 +136,14 @@ pub fn compact(edit pager: Pager) {
   var key = ""
   loop {
     merge_sparse(edit pager, key)
-    key = find_leaf(edit pager, key).range.high else return
+    key = search(edit pager, key).leaf.range.high else return
   }
 }
 
 type MergePlan { parent: PageId, siblings: Siblings, merged: Page }
 
 fn find_merge(edit pager: Pager, key: Str) -> MergePlan? {
-  path = path_to(edit pager, key)
+  path = search(edit pager, key).path
   for depth in reverse 1..path.size {
     (parent, id) = (path[depth - 1], path[depth])
     page = pager.page(id)
