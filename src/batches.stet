@@ -36,6 +36,22 @@ pub spec fn Batches.keeps_others(self, before: Batches, worker: Str) -> Bool {
   }
 }
 
+// Whether the only difference is that the worker's batch has gained this change.
+pub spec fn Batches.has_added(self, before: Batches, worker: Str, change: Change) -> Bool {
+  @keeps_others(before, worker)
+    and (before.open.get(worker), @open.get(worker)) is (some(earlier), some(now))
+    and now.changes == earlier.changes + [change]
+    and now.undone == 0
+}
+
+// Whether the only difference is that one more of the worker's changes has been undone.
+pub spec fn Batches.has_undone_one(self, before: Batches, worker: Str) -> Bool {
+  @keeps_others(before, worker)
+    and (before.open.get(worker), @open.get(worker)) is (some(earlier), some(now))
+    and now.changes == earlier.changes
+    and now.undone == earlier.undone + 1
+}
+
 pub fn Batches.new() -> Batches { Batches { open: Map(), owners: Map() } }
 
 // Returns the worker that holds the key, unless it's free or is this worker's own.

@@ -1,7 +1,7 @@
 // Batches of changes to the shared tree, which commit or roll back as a whole. After any failure
 // but a Refusal, drop the Engine and open it again.
 import io
-import ./batches { Batches, Change }
+import ./batches { Batch, Batches, Change }
 import ./node { KeyRange }
 import ./page { Layout, Page }
 import ./pager { CachePages, Pager, RecordCount }
@@ -87,12 +87,12 @@ fn Engine.recover(edit self, history: History) {
 }
 
 fn Engine.redo(edit self, logged: Logged) {
-  // The pages get the record, and a batch that has committed is no longer open to be rolled back.
+  // The pages and the batches both get the record, so one that committed is no longer open.
   claim if succeeds {
     any Pager.apply(_, lsn, record) returned _ { lsn == logged.lsn and record == logged.record }
   }
 
-  claim if succeeds and logged.record is :commit(worker) { not @batches.open.has(worker) }
+  claim if succeeds { follows(old @batches, logged.record, @batches) }
 
   Trace.note(:redo(logged))
   @pager.apply(logged.lsn, logged.record)
@@ -106,24 +106,27 @@ pub fn Engine.begin(edit self, worker: Str) {
 
 // Returns the worker's own uncommitted value, or else the committed one. It needs no open batch.
 pub fn Engine.get(edit self, worker: Str, key: Str) -> Text? {
+  claim identical(@batches, old @batches)
+  claim if succeeds {
+    any tree.get(_, asked) returned found { asked == key and found == result }
+  }
+
   if @batches.rival(worker, key) is some(rival) { fail Refusal.held_by(rival) }
   tree.get(edit @pager, key)
 }
 
 // Gives the key a value, or deletes it if the value is none.
 pub fn Engine.set(edit self, worker: Str, key: Str, value: Str?) {
-  // The batch gains one change, which has the value that the tree gave for the key beforehand.
-  claim if succeeds {
-    (old @batches).open.get(worker) is some(earlier)
-      and @batches.open.get(worker) is some(own)
-      and own.changes.last() is some(change)
-      and own.changes == earlier.changes + [change]
+  // It logs one change, with the value that the key had until then.
+  claim if succeeds { Engine.log.calls.size == 1 and Engine.log returned _ }
+  claim before Engine.log(_, record) {
+    record is :update(who, change, after)
+      and who == worker
       and change.key == key
-      and any tree.get(_, asked) returned found { asked == key and found == change.before }
+      and after == value
+      and (any Engine.get(_, _, asked) returned found { asked == key and found == change.before })
+      and any tree.make_room(_, asked, _) returned found { asked == key and found == change.page }
   }
-
-  claim before tree.get(_, _) { not Engine.log called }
-  claim @batches.keeps_others(old @batches, worker)
 
   if not @batches.open.has(worker) { fail Refusal.no_batch }
   if value is some(text) { check_size(@pager.layout, key, text) }
@@ -184,7 +187,7 @@ pub fn Engine.roll_back(edit self, worker: Str) {
 
   claim if succeeds { Engine.undo.calls.size == left and Engine.undo never failed }
   claim if succeeds { not @batches.open.has(worker) }
-  claim @batches.keeps_others(old @batches, worker)
+  claim if succeeds { @batches.keeps_others(old @batches, worker) }
 
   batch = @batches.open[worker]
   Trace.note(:rollback(worker, batch.left_to_undo(), batch.undone))
@@ -204,6 +207,7 @@ fn Engine.undo(edit self, worker: Str, change: Change) {
   // It logs the key's old value, on the original page if the rule allows, and else after a search.
   claim if succeeds { Engine.log returned _ and undo.obstacle returned _ }
   claim Engine.log.calls.size <= 1
+  claim if succeeds { @batches.has_undone_one(old @batches, worker) }
   claim before undo.obstacle(_, judged, about) {
     about == change
       and any Pager.page(_, id) returned found { id == change.page and found == judged }
@@ -264,6 +268,7 @@ pub fn Engine.checkpoint(edit self) {
 }
 
 fn Engine.log(edit self, record: Record) {
+  claim if succeeds { follows(old @batches, record, @batches) }
   claim if succeeds {
     Wal.append(_, record) returned _ and Pager.apply(_, _, record) returned _
   }
@@ -276,8 +281,22 @@ fn Engine.log(edit self, record: Record) {
   if @pager.wal.growth >= max(@checkpoint_bytes, @pager.wal.checkpoint_size) { @checkpoint() }
 }
 
+// Whether the batches have changed just as the record says.
+spec fn follows(before: Batches, record: Record, after: Batches) -> Bool {
+  match record {
+    :begin(worker) => after.keeps_others(before, worker) and after.open.get(worker) == Batch {}
+    :update(worker, change, _) => after.has_added(before, worker, change)
+    :undo(worker, _) => after.has_undone_one(before, worker)
+    :commit(worker) | :rolled_back(worker) =>
+      after.keeps_others(before, worker) and not after.open.has(worker)
+    :checkpoint(_) | :image(_) | :action(_, _) => identical(after, before)
+  }
+}
+
 // Makes a record's change to the open batches.
 fn Engine.track(edit self, record: Record) {
+  claim follows(old @batches, record, @batches)
+
   match record {
     :begin(worker) => @batches.begin(worker)
     :update(worker, change, _) => @batches.add_change(worker, change)

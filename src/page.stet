@@ -1,6 +1,6 @@
 // What a page can hold, and how much of it.
 import bytes { Bytes }
-import ./node { Node }
+import ./node { KeyRange, Node }
 
 pub type PageId = Size
 pub type Leaf = Node<Text>
@@ -25,8 +25,35 @@ pub fn Page.covers(self, key: Str) -> Bool {
   }
 }
 
+pub spec fn Page.range(self) -> KeyRange? {
+  match self {
+    :leaf(leaf) => leaf.range
+    :branch(branch) => branch.range
+    :header(_) | :free(_) => none
+  }
+}
+
+// Whether the two pages have exactly this one's entries and range between them, and meet at the
+// separator. Neither one's range is empty.
+pub spec fn Page.divides_into(self, left: Page, separator: Str, right: Page) -> Bool {
+  has_same_entries = match (self, left, right) {
+    (:leaf(whole), :leaf(low), :leaf(high)) => whole.entries == low.entries + high.entries
+    (:branch(whole), :branch(low), :branch(high)) => whole.entries == low.entries + high.entries
+    else => false
+  }
+
+  has_same_entries
+    and @range() is some(range)
+    and range.low < separator
+    and range.covers(separator)
+    and left.range() == KeyRange { ..range, high: separator }
+    and right.range() == KeyRange { ..range, low: separator }
+}
+
 // Returns the two halves and the key between them, or none if the page hasn't two entries.
 pub fn Page.split(self) -> (Page, Text, Page)? {
+  claim if result is some((left, separator, right)) { @divides_into(left, separator, right) }
+
   match self {
     :leaf(leaf) if leaf.entries.size >= 2 => {
       (left, right) = leaf.split()
@@ -110,6 +137,10 @@ pub fn Layout.is_sparse(self, page: Page) -> Bool {
 
 // Returns one page with the entries of both, or none unless they're neighbors that fit together.
 pub fn Layout.merged(self, left: Page, right: Page) -> Page? {
+  claim if result is some(whole) {
+    right.range() is some(range) and whole.divides_into(left, range.low, right)
+  }
+
   match (left, right) {
     (:leaf(low), :leaf(high)) if low.range.high == high.range.low => {
       if leaf_space(low) + leaf_space(high) > @capacity() { return none }
