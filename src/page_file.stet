@@ -26,6 +26,10 @@ pub type PageFile {
 
 // The caller has to apply the history's records before it reads a page.
 pub fn open(path: Path, history: History) -> PageFile {
+  // Nothing is changed or read for the caller until the file has passed the check.
+  claim before PageFile.cut_new_pages(_, _) { PageFile.check_against(_, history) returned _ }
+  claim if succeeds { PageFile.check_against(_, history) returned _ }
+
   pages = PageFile {
     file: io.open_to_write(path),
     layout: history.checkpoint.layout,
@@ -40,6 +44,21 @@ pub fn open(path: Path, history: History) -> PageFile {
 // Fails if the pages lack changes that redo wouldn't repeat, or have some that the log has lost.
 // It can't wait until a page is read, since new records would by then have the lost ones' numbers.
 fn PageFile.check_against(self, history: History) {
+  claim if succeeds {
+    every PageFile.read_mark(_) returned found {
+      if found is some(mark) {
+        history.checkpoint_lsn <= mark.checkpoint_lsn <= history.next_lsn()
+      }
+    }
+  }
+
+  // Unless the file is settled, every page is looked at, and none that's whole is ahead of the log.
+  claim if succeeds {
+    (last PageFile.read_mark(_) returned some(mark) and mark.is_settled)
+      or (last PageFile.page_count(_) returned count
+        and every id in 0..count { is_within_log(id, history) })
+  }
+
   if @read_mark() is some(mark) {
     if mark.checkpoint_lsn < history.checkpoint_lsn { fail Damage.stale_pages }
     if mark.checkpoint_lsn > history.next_lsn() { fail Damage.stale_log }
@@ -47,9 +66,18 @@ fn PageFile.check_against(self, history: History) {
   }
 
   for id in 0..@page_count() {
+    invariant every earlier in 0..id { is_within_log(earlier, history) }
+
     // A page that isn't whole is repaired by redo, or else reported when it's read.
     stored = @try_read(id) else continue
     if stored.lsn >= history.next_lsn() { fail Damage.stale_log }
+  }
+}
+
+spec fn is_within_log(id: Int, history: History) -> Bool {
+  any PageFile.try_read(_, asked) returned found {
+    asked == id
+      and if found is some(stored) { stored.lsn <= history.checkpoint_lsn + history.records.size }
   }
 }
 
@@ -72,6 +100,10 @@ fn PageFile.try_read(self, id: PageId) -> Stored? {
 }
 
 pub fn PageFile.write(edit self, id: PageId, stored: Stored) {
+  claim before encode(_, _) {
+    old @is_unsettled or any PageFile.save_mark(_, mark) returned _ { not mark.is_settled }
+  }
+
   if not @is_unsettled {
     @save_mark(Mark { checkpoint_lsn: @checkpoint_lsn, is_settled: false })
   }
@@ -90,10 +122,15 @@ pub fn PageFile.sync(self) { @file.sync() }
 
 // Syncs the file for the checkpoint that's about to be logged under this number.
 pub fn PageFile.settle(edit self, checkpoint_lsn: Lsn) {
+  claim if succeeds { io.File.sync returned _ and not @is_unsettled }
+
   @save_mark(Mark { checkpoint_lsn, is_settled: true })
 }
 
 fn PageFile.save_mark(edit self, mark: Mark) {
+  claim if succeeds { io.File.sync returned _ }
+  claim before io.File.sync(_) { io.File.write_at returned _ }
+
   framed = Frame { stamp: mark.checkpoint_lsn, payload: [if mark.is_settled { 1 } else { 0 }] }
   @file.write_at(mark_offset, framed.encode())
   @file.sync()

@@ -27,6 +27,7 @@ pub type Pager {
   imaged: Set<PageId> = Set(),  // the pages that the log holds in full
   records_until_crash: RecordCount? = none,
 }
+  claim lru.is_well_formed(@cache)
 
 pub fn log_path(folder: Path) -> Path { "{folder}/log" }
 fn pages_path(folder: Path) -> Path { "{folder}/pages" }
@@ -51,6 +52,10 @@ fn has_tree(folder: Path) -> Bool {
 
 // The caller has to apply the history's records before it reads a page.
 pub fn open(folder: Path, cache_pages: CachePages) -> (Pager, History) {
+  claim if succeeds {
+    any page_file.open(_, history) returned _ { history == result.1 }
+  }
+
   (log, history) = wal.open(log_path(folder))
   layout = history.checkpoint.layout
   file = page_file.open(pages_path(folder), history)
@@ -107,6 +112,14 @@ fn Pager.count_down_to_crash(edit self) {
 // A page's first record in the log holds all of it. So redo can apply every record again, and
 // never depends on what a crash left in the page file.
 pub fn Pager.apply(edit self, lsn: Lsn, record: Record) {
+  // A change to a key ends up on the page that the record names, which is then due to be written.
+  claim if succeeds and record.write() is some(write) {
+    lru.value_of(@cache, write.page) is some(cached)
+      and cached.dirty_lsn == lsn
+      and cached.page is :leaf(leaf)
+      and leaf.get(write.key) == write.value
+  }
+
   for image in record.images() {
     @imaged.add(image.id)
     @keep(image.id, Cached { page: image.page, dirty_lsn: lsn })
@@ -131,6 +144,10 @@ pub fn Pager.flush(edit self) {
 }
 
 fn Pager.write_changed_pages(edit self) {
+  claim if succeeds {
+    every entry in @cache.entries { entry.value.dirty_lsn is none }
+  }
+
   @wal.sync()
   for index in 0..@cache.size() {
     entry = @cache.entries[index]
@@ -142,6 +159,13 @@ fn Pager.write_changed_pages(edit self) {
 
 // Saves every page, and starts a new log with just what the open batches need.
 pub fn Pager.checkpoint(edit self, batches: Batches) {
+  // The old log is dropped only after the changed pages have been written, and then synced.
+  claim before PageFile.settle(_, _) { Pager.write_changed_pages returned _ }
+  claim before Pager.write_page(_, _, _) { not PageFile.settle called }
+  claim before Wal.start_over(wal, checkpoint) {
+    PageFile.settle(_, wal.next_lsn) returned _ and checkpoint.batches == batches
+  }
+
   page_count = @header().page_count
   @write_changed_pages()
   @file.settle(@wal.next_lsn)
