@@ -12,18 +12,34 @@ fn with_longest_range<V: Copy + Equal>(layout: Layout, value: V) -> Node<V> {
 
 fn stored_size(page: Page) -> Int { page_file.encode(1, Stored { page, lsn: 1 << 56 }).size }
 
+fn full_leaf(layout: Layout, key_size: Int, value: Str) -> Leaf {
+  var leaf = with_longest_range<Text>(layout, "")
+  loop {
+    key = "b{leaf.entries.size.zero_pad(4)}".pad_end(key_size, 'x')
+    if not layout.fits(leaf, key, value) { return leaf }
+    leaf.set(key, value)
+  }
+}
+
 test "a full leaf can be stored in a page" {
   layout = Layout { page_size: each(256, 4096, 65_536) }
   key_size = each(5, layout.max_key_size())
   value = "v".repeat(each(0, 24, layout.max_entry_size() - key_size))
-  var leaf = with_longest_range<Text>(layout, "")
-  loop {
-    key = "b{leaf.entries.size.zero_pad(4)}".pad_end(key_size, 'x')
-    if not layout.fits(leaf, key, value) { break }
-    leaf.set(key, value)
-  }
-
+  leaf = full_leaf(layout, key_size, value)
   expect leaf.entries.size >= 2
+  expect stored_size(:leaf(Frozen.of(leaf))) <= layout.page_size
+}
+
+// A size of 128 or more takes a second byte to store, and one of 16,384 or more takes a third.
+test "a leaf that's full to its last byte can be stored, whatever its entries' sizes" {
+  layout = Layout { page_size: each(256, 512, 2048, 65_536) }
+  key_size = min(each(5, 128), layout.max_key_size())
+  value = "v".repeat(min(each(0, 128, 16_384), layout.max_entry_size() - key_size))
+  var leaf = full_leaf(layout, key_size, value)
+  first = leaf.entries[0].key
+  leaf.set(first, value + "v".repeat(layout.capacity() - leaf_space(leaf)))
+
+  expect leaf_space(leaf) == layout.capacity()
   expect stored_size(:leaf(Frozen.of(leaf))) <= layout.page_size
 }
 
