@@ -47,7 +47,7 @@ fn PageFile.check_against(self, history: History) {
   claim if succeeds {
     every PageFile.read_mark(_) returned found {
       if found is some(mark) {
-        history.checkpoint_lsn <= mark.checkpoint_lsn <= history.next_lsn()
+        history.checkpoint_lsn <= mark.checkpoint_lsn <= last_lsn(history) + 1
       }
     }
   }
@@ -74,10 +74,11 @@ fn PageFile.check_against(self, history: History) {
   }
 }
 
+spec fn last_lsn(history: History) -> Int { history.checkpoint_lsn + history.records.size }
+
 spec fn is_within_log(id: Int, history: History) -> Bool {
   any PageFile.try_read(_, asked) returned found {
-    asked == id
-      and if found is some(stored) { stored.lsn <= history.checkpoint_lsn + history.records.size }
+    asked == id and if found is some(stored) { stored.lsn <= last_lsn(history) }
   }
 }
 
@@ -100,6 +101,7 @@ fn PageFile.try_read(self, id: PageId) -> Stored? {
 }
 
 pub fn PageFile.write(edit self, id: PageId, stored: Stored) {
+  // The mark is unsettled and synced first, so no power cut leaves a page that escapes the check.
   claim before encode(_, _) {
     old @is_unsettled or any PageFile.save_mark(_, mark) returned _ { not mark.is_settled }
   }
