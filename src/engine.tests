@@ -209,6 +209,14 @@ test "recovery keeps a commit and a split, and undoes the rest" {
   expect Trace.lines.is_empty()
 }
 
+test "a torn end is dropped even if nothing else is left to recover" {
+  crash(empty_engine())
+  io.open_to_write("db/log").add("torn")
+  _ = open("db")
+  expect Trace.lines.any(line => line.contains("unfinished write of 4 bytes"))
+  expect wal.open("db/log").1.torn_size == 0
+}
+
 test "recovery undoes entries that a flush or a checkpoint has put in the page file" {
   var engine = empty_engine()
   engine.start("ann", "a c")

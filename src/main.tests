@@ -75,6 +75,36 @@ test "a refused step is reported, and the run goes on" with scenarios {
   })
 }
 
+test "open batches are rolled back in order of their workers' names" with scenarios {
+  with_tree(() => {
+    expect run_script("cy begin; ann begin; bob begin").stdout.lines().map(line => line[..2])
+      == ["an", "bo", "cy"]
+    _ = run_script("cy begin; ann begin; bob begin; flush; crash")
+    rollbacks = run_command("recover db").stdout.lines().filter(line => line.contains("roll back"))
+    expect rollbacks.map(line => copy line.trim())
+      == ["ann", "bob", "cy"].map(worker => "roll back {worker}: 0 changes to undo")
+  })
+}
+
+test "a run crashes after the record that it's told to" with scenarios {
+  with_tree(() => {
+    script = "ann begin; ann put a 1; ann commit"
+    expect run_script(script, "-q --crash-after 3") == failure(4, "crashed, as asked")
+    expect run_command("scan db -q") == CommandResult {}
+    expect run_script(script, "-q --crash-after 4") == failure(4, "crashed, as asked")
+    expect run_command("scan db -q") == CommandResult { stdout: "a 1\n" }
+  })
+}
+
+test "a seed shuffles the scripts' turns, the same way each time" with scenarios {
+  with_tree(() => {
+    for worker in ["ann", "bob"] { write_file("{worker}", "{worker} get a\n".repeat(10)) }
+    shuffled = run_command("run db ann bob --seed 1")
+    expect run_command("run db ann bob --seed 1") == shuffled
+    expect run_command("run db ann bob") != shuffled
+  })
+}
+
 test "a mistake anywhere in a script changes nothing" with scenarios {
   with_tree(() => {
     mistaken = run_script("ann begin; ann put a 1; ann commit; ann comit")

@@ -104,3 +104,18 @@ test "a page file with no mark and no records' numbers is still read" {
   pager = reopened()
   expect pager.leaf(1).get("a") == "report"
 }
+
+test "a flushed page outlives a power cut" {
+  var pager = with_one_update()
+  pager.flush()
+  Disk.restart(each(0..10))
+  expect io.read("pages").contains("report")
+}
+
+test "opening a tree that stopped cleanly reads none of its pages" {
+  var pager = with_one_update()
+  pager.checkpoint(Batches.new())
+  ahead = Stored { page: pager.page(1), lsn: 1000 }
+  io.open_to_write("pages").write_at(256, page_file.encode(1, ahead))
+  expect open(".", 8) succeeds
+}

@@ -62,6 +62,34 @@ test "a page that doesn't suit its place in the tree is reported" {
   expect get(edit pages, "c") fails Damage.page(2)
 }
 
+// The other tests take the survey's word that a tree is sound.
+test "the survey reports a page that's lost, or is both in the tree and free" {
+  var pages = empty_tree()
+  for key in ["a", "b", "c"] { set(edit pages, key, "v".repeat(73)) }
+  sound = pages.header()
+  (header, damaged) =
+    each((Header { ..sound, page_count: 5 }, 0), (Header { ..sound, first_free: 2 }, 2))
+  _ = pages.log(:image(Image { id: header_id, page: :header(header) }))
+  expect summary(edit pages) fails Damage.page(damaged)
+}
+
+test "the survey reports leaves of different depths" {
+  var pages = empty_tree()
+  for key in ["a", "b", "c"] { set(edit pages, key, "v".repeat(73)) }
+
+  // Page 2 becomes a branch with the same range, whose only child is the leaf that it was.
+  var (_, inserted) = pages.branch(3).split()
+  inserted.set("b", 4)
+  images = [
+    Image { id: 4, page: pages.page(2) },
+    Image { id: 2, page: :branch(Frozen.of(inserted)) },
+    Image { id: header_id, page: :header(Header { root: 3, page_count: 5 }) },
+  ]
+  for image in images { _ = pages.log(:image(image)) }
+  expect get(edit pages, "c") == "v".repeat(73)
+  expect summary(edit pages) fails Damage.page(4)
+}
+
 test "an emptied leaf merges, the root goes, and their pages are used again" {
   var pages = empty_tree()
   for key in ["a", "b", "c"] { set(edit pages, key, "v".repeat(73)) }
