@@ -5,7 +5,7 @@ import lru { Lru }
 import ./batches { Batches }
 import ./damage { Damage }
 import ./node { Node }
-import ./page { Branch, Header, Layout, Leaf, Page, PageId, header_id }
+import ./page { Branch, Header, Layout, Page, PageId, header_id }
 import ./page_file { PageFile, Stored }
 import ./record { Checkpoint, Image, Record }
 import ./wal { History, Lsn, Wal }
@@ -67,11 +67,6 @@ pub fn Pager.page(edit self, id: PageId) -> Page { @cached(id).page }
 pub fn Pager.header(edit self) -> Header {
   :header(header) = @page(header_id) else fail Damage.page(header_id)
   header
-}
-
-pub fn Pager.leaf(edit self, id: PageId) -> Frozen<Leaf> {
-  :leaf(leaf) = @page(id) else fail Damage.page(id)
-  leaf
 }
 
 pub fn Pager.branch(edit self, id: PageId) -> Frozen<Branch> {

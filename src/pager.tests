@@ -2,6 +2,7 @@ import bytes
 import system { FakeDisk }
 import ./batches { Change }
 import ./frame { Frame }
+import ./page { Leaf }
 
 with Fs, Disk, FileInfo, FileControl = FakeDisk.new()
 
@@ -9,6 +10,11 @@ fn reopened(cache_pages: CachePages = 8) -> Pager {
   var (pager, history) = open(".", cache_pages)
   for logged in history.records { pager.apply(logged.lsn, logged.record) }
   pager
+}
+
+fn Pager.leaf(edit self, id: PageId) -> Frozen<Leaf> {
+  :leaf(leaf) = @page(id) else fail Damage.page(id)
+  leaf
 }
 
 // Returns a pager that has changed a key since its checkpoint.
