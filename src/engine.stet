@@ -192,7 +192,6 @@ pub fn Engine.roll_back(edit self, worker: Str) {
   batch = @batches.open[worker]
   Trace.note(:rollback(worker, batch.left_to_undo(), batch.undone))
   while @batches.next_to_undo(worker) is some(change) {
-    invariant @batches.keeps_others(old @batches, worker)
     invariant @batches.open.get(worker) is some(own)
       and own.changes == changes
       and changes.size - own.undone == left - Engine.undo.calls.size

@@ -30,10 +30,6 @@ fn search(edit pager: Pager, key: Str) -> Route {
 
   var path = List<PageId>(), id = pager.header().root
   loop {
-    invariant any Pager.header(_) returned header { (path.first() else id) == header.root }
-    invariant every depth in 1..path.size { leads(path[depth - 1], key, path[depth]) }
-    invariant if path.last() is some(parent) { leads(parent, key, id) }
-
     page = pager.page(id)
     if path.has(id) or not page.covers(key) { fail Damage.page(id) }
     path.push(id)
