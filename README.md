@@ -93,22 +93,43 @@ shuffled order that `--seed N` repeats. A worker can appear in only one of them.
 
 ## What's proved, and what's tested
 
-Proved, for the calls that return:
-- A page's keys are in order and within its range. Changing one key leaves its other entries alone.
-- Dividing or joining pages' entries keeps them all, and each key of the old range belongs to exactly
-  one of the new ones. Linking those pages into the tree is only tested.
-- A rollback undoes only its own batch's changes, logs the old value for each, and never merges
-  pages. No two open batches have changed the same key, which is checked on every change.
-- The original page is chosen exactly when it's a leaf that covers the key and would stay within its
-  capacity. Otherwise undo logs the page that the search found. The search itself is only tested, and
-  so is the rule that a leaf within its capacity fits in a page on disk, which each write also checks.
-- A commit is acknowledged only after its record is added to the log and the log has been synced.
-  That the record then reads back is only tested.
+Each proof is about one call that returns, and takes the pages as the cache gives them to it.
+
+Proved:
+- **One page.** Its keys are in order and within its range. Changing one key leaves its other
+  entries alone.
+- **The search.** It starts at the root, and leaves each branch by the child whose range has the key.
+  That it ends at a leaf that covers the key is checked on every call. A change goes to such a leaf,
+  once its value fits there. That a search of an undamaged tree never fails is only tested.
+- **Splits and merges.** Each is one record. Its pages have exactly the old entries and the old range
+  between them. If the parent gave the old pages their ranges, it gives the new ones theirs, and its
+  other links stay as they were. A new root links to both halves, and a merge frees the root only if
+  it had no other child. Keeping the list of free pages is only tested.
+- **Rollback.** Each change is logged and remembered with the value that the search found before it.
+  A rollback undoes every remaining change once, newest first, by logging that value, and only then
+  ends the batch. It never merges pages, and leaves the other batches as they were. No two open
+  batches have changed the same key, which is checked on every change.
+- **The original page** is chosen exactly when it's a leaf that covers the key and would stay within
+  its capacity. Otherwise undo logs the page that the search found. That a leaf within its capacity
+  fits in a page on disk is tested, and checked on every write.
+- **Recovery** redoes every record once, in order, before it rolls anything back. A commit's record
+  ends its batch, and no batch is open once the tree has been opened.
+- **The log.** A commit is acknowledged only after its record is added to the log and the log has been
+  synced. A logged change to a key is made on the cached page that it names. A checkpoint syncs the
+  page file before it drops the old log. That a page is never written before its records are synced
+  is checked on every write.
+- **A page that's newer than the log** stops the tree from opening, unless the page isn't whole, or
+  the file's mark says that none has been written since a checkpoint that the log reaches. That the
+  mark and the pages' record numbers are kept true is only tested.
 
 Only tested:
-- A rollback takes back everything, and after recovery the tree is sound and holds exactly the
-  committed entries. src/model.tests compares random interleavings with a plain model, through
-  crashes, torn writes, failed syncs and crashes during recovery.
+- That those steps add up: the whole tree stays sound, a rollback leaves the entries as if its batch
+  had never been, and after recovery the tree holds exactly the committed entries. src/model.tests
+  compares every read, rollback and recovery of random interleavings with a plain model, through
+  crashes, torn writes, failed syncs, crashes during recovery and losses of the log's end. It uses
+  pages of 256 to 65,536 bytes, and keys outside ASCII.
+- That the cache, the page file and the log give back what was put in them.
+- When pages merge, when the log starts over, and the order and the ends of a scan.
 - The files' format, the scripts, the trace and the commands. src/main.tests runs those under
   simulated kills and power cuts. The scripts in test/ kill the real program, and give it 400,000
   reports.
@@ -116,5 +137,6 @@ Only tested:
 ## The code
 
 Start with src/engine.stet, which has batches, rollback and recovery, and src/undo.stet, which has
-the rule for the original page. Below those are tree.stet (splits and merges), pager.stet (the
-cache), page_file.stet and wal.stet (the log). record.stet lists all that can be logged.
+the rule for the original page. Below those are tree.stet (the search, splits and merges), links.stet
+(a branch's children), pager.stet (the cache), page_file.stet and wal.stet (the log). record.stet
+lists all that can be logged.
