@@ -1,7 +1,7 @@
 // These tests run the real main on a simulated machine.
 import server/scenarios {
-  CommandResult, check_all_or_nothing, check_concurrent, power_loss, read_file_bytes, run_command,
-  write_file,
+  CommandResult, check_all_or_nothing, check_concurrent, power_loss, read_file_bytes, remove_file,
+  run_command, write_file,
 }
 
 const key_moved: [u8] = embed "../examples/key-moved.txt"
@@ -183,6 +183,43 @@ test "an older copy of the page file is reported" with scenarios {
     _ = run_script("b begin; b put z NEWER; b commit")
     write_file("db/pages", older_pages)
     expect_damage("the page file is older than the log")
+  })
+}
+
+// Leaves a commit in the log alone. It splits a page, so redo has the header without the page file.
+fn crash_after_a_split() {
+  fill_several_leaves()
+  expect run_script("b begin; b put zz {"v".repeat(70)}; b commit; crash").exit_code == 4
+}
+
+fn scanned_keys() -> Text {
+  run_command("scan db").stdout.lines().map(line => copy line.cut(' ').0).join(" ")
+}
+
+test "a missing page file is reported, and nothing is lost once it's back" with scenarios {
+  with_tree(() => {
+    crash_after_a_split()
+    pages = stored("pages")
+    remove_file("db/pages")
+    expect run_command("recover db -q") == failure(3, "\"db/pages\": no such file or folder")
+    expect read_file_bytes("db/pages") is none
+
+    write_file("db/pages", pages)
+    expect scanned_keys() == "a g m t z zz"
+  })
+}
+
+test "a page file that's cut short or blank is reported" with scenarios {
+  with_tree(() => {
+    crash_after_a_split()
+    pages = stored("pages")
+    write_file("db/pages", pages[..each(0, 256, pages.size - 1)])
+    expect_damage("the page file is cut short")
+    write_file("db/pages", List.filled(pages.size, u8(0)))
+    expect_damage("page 1 is damaged")
+
+    write_file("db/pages", pages)
+    expect scanned_keys() == "a g m t z zz"
   })
 }
 
