@@ -273,3 +273,32 @@ test "a log that has lost its end is reported, or else leaves an earlier commit'
 }
 
 fn crash(take _store: Engine) {}
+
+type StandIn = missing | cut_short | blank | older_copy
+
+// The log has the only copy of the latest commits, so the wrong page file mustn't cost it them.
+test "a stand-in for the page file gives the committed entries, or is refused and does no harm" (
+  seed: Int,
+  stand_in: StandIn,
+) {
+  set_time_limit(120s)
+  var trial = Trial.new(seed)
+  trial.session(Settings {}, 60)
+  older_pages = io.read("db/pages")
+  trial.session(trial.random_settings(), trial.rng.below(30))
+
+  (log, pages) = (io.read("db/log"), io.read("db/pages"))
+  match stand_in {
+    :missing => io.remove("db/pages")
+    :cut_short => io.save("db/pages", pages[..trial.rng.below(pages.size)])
+    :blank => io.save("db/pages", List.filled(pages.size, u8(0)))
+    :older_copy => io.save("db/pages", older_pages)
+  }
+
+  engine.recover("db") catch Damage(_) | io.Error { reason: :missing, .. } {
+    expect io.read("db/log") == log
+    io.save("db/pages", pages)
+  }
+
+  trial.session(Settings {}, 0)
+}

@@ -59,6 +59,17 @@ fn PageFile.check_against(self, history: History) {
         and every id in 0..count { is_within_log(id, history) })
   }
 
+  // The file is long enough for the checkpoint's pages. With no mark to vouch for it, each of them
+  // is whole, or else is in the log.
+  claim if succeeds {
+    any io.File.size(_) returned size { size >= history.checkpoint.page_count * @layout.page_size }
+  }
+
+  claim if succeeds {
+    (last PageFile.read_mark(_) returned some(_))
+      or every id in 0..history.checkpoint.page_count { is_recoverable(id, history) }
+  }
+
   if @read_mark() is some(mark) {
     if mark.checkpoint_lsn < history.checkpoint_lsn { fail Damage.stale_pages }
     if mark.checkpoint_lsn > history.next_lsn() { fail Damage.stale_log }
@@ -80,6 +91,13 @@ spec fn is_within_log(id: Int, history: History) -> Bool {
   any PageFile.try_read(_, asked) returned found {
     asked == id and if found is some(stored) { stored.lsn <= last_lsn(history) }
   }
+}
+
+spec fn is_recoverable(id: Int, history: History) -> Bool {
+  (any PageFile.try_read(_, asked) returned some(_) { asked == id })
+    or any logged in history.records {
+      any image in logged.record.images() { image.id == id }
+    }
 }
 
 // Removes the pages that were added since the checkpoint, which redo brings back. Writing over them
