@@ -29,6 +29,8 @@
 - A commit that a crash or a disk error cuts off before it's acknowledged is kept whole or not at all.
 - Damaged files are reported and not repaired, and so is a log that has lost a record that a page
   depends on. To find that out, the first command after a crash may read the whole page file.
+- A page file that's missing, cut short or blank is reported before recovery changes anything, so
+  putting the right one back loses nothing. Any other damaged page is reported when it's read.
 - A page file from before the log's checkpoint is reported too. One from another tree may not be.
 - If no page depends on the records at the log's end, their loss can't be noticed. So after a crash,
   damage to such a last write looks just like a torn write, and is dropped as one.

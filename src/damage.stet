@@ -1,7 +1,7 @@
 // The failure for files that don't hold what the engine wrote.
 import ./page { PageId }
 
-pub type Damage = log(offset: Size) | stale_log | stale_pages | page(PageId)
+pub type Damage = log(offset: Size) | stale_log | stale_pages | short_pages | page(PageId)
 
 pub Damage is Shown {
   fn text(self) -> LogLine {
@@ -9,6 +9,7 @@ pub Damage is Shown {
       :log(offset) => "the log is damaged at byte {offset}"
       :stale_log => "the log is older than the page file"
       :stale_pages => "the page file is older than the log"
+      :short_pages => "the page file is cut short"
       :page(id) => "page {id} is damaged"
     }
   }

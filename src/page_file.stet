@@ -30,8 +30,9 @@ pub fn open(path: Path, history: History) -> PageFile {
   claim before PageFile.cut_new_pages(_, _) { PageFile.check_against(_, history) returned _ }
   claim if succeeds { PageFile.check_against(_, history) returned _ }
 
+  // Only a tree that has never been recovered has no page file yet.
   pages = PageFile {
-    file: io.open_to_write(path),
+    file: io.open_to_write(path, create: history.checkpoint.page_count == 0),
     layout: history.checkpoint.layout,
     checkpoint_lsn: history.checkpoint_lsn,
   }
@@ -70,10 +71,16 @@ fn PageFile.check_against(self, history: History) {
       or every id in 0..history.checkpoint.page_count { is_recoverable(id, history) }
   }
 
-  if @read_mark() is some(mark) {
+  stored_mark = @read_mark()
+  if stored_mark is some(mark) {
     if mark.checkpoint_lsn < history.checkpoint_lsn { fail Damage.stale_pages }
     if mark.checkpoint_lsn > history.next_lsn() { fail Damage.stale_log }
-    if mark.is_settled { return }
+  }
+
+  if @file.size() < history.checkpoint.page_count * @layout.page_size { fail Damage.short_pages }
+  match stored_mark {
+    some(mark) => if mark.is_settled { return }
+    none => @check_recoverable(history)
   }
 
   for id in 0..@page_count() {
@@ -82,6 +89,18 @@ fn PageFile.check_against(self, history: History) {
     // A page that isn't whole is repaired by redo, or else reported when it's read.
     stored = @try_read(id) else continue
     if stored.lsn >= history.next_lsn() { fail Damage.stale_log }
+  }
+}
+
+// Fails unless each of the checkpoint's pages is whole, or will be replaced by redo.
+fn PageFile.check_recoverable(self, history: History) {
+  claim if succeeds {
+    every id in 0..history.checkpoint.page_count { is_recoverable(id, history) }
+  }
+
+  imaged = history.imaged_pages()
+  for id in 0..history.checkpoint.page_count {
+    if not imaged.has(id) and @try_read(id) is none { fail Damage.page(id) }
   }
 }
 
@@ -105,8 +124,7 @@ spec fn is_recoverable(id: Int, history: History) -> Bool {
 fn PageFile.cut_new_pages(self, history: History) {
   last = @page_count() - 1
   if last < history.checkpoint.page_count { return }
-  is_logged = history.records.any(logged => logged.record.images().any(image => image.id == last))
-  if not is_logged { fail Damage.stale_log }
+  if not history.imaged_pages().has(last) { fail Damage.stale_log }
   @file.resize(history.checkpoint.page_count * @layout.page_size)
 }
 

@@ -47,9 +47,12 @@ test "a page that's damaged, misplaced or missing is reported" {
   pager.checkpoint(Batches.new())
   stored = io.read("pages")
   header = stored[..256]
-  io.save("pages", header + each(List.filled(256, u8(1)), copy header, List<u8>()))
+  io.save("pages", header + each(List.filled(256, u8(1)), copy header))
   pager = reopened()
   expect pager.page(1) fails Damage.page(1)
+
+  io.save("pages", header)
+  expect open(".", 8) fails Damage.short_pages
 }
 
 test "a tree isn't created over another, even one that has lost a file" {
@@ -95,6 +98,14 @@ test "a power cut can't keep an evicted page, and lose the mark that has it chec
   Disk.restart(each(0..20))
   io.save("log", older_log)
   if io.read("pages").contains("report") { expect open(".", 8) fails Damage.stale_log }
+}
+
+test "a power cut that tears both the mark and a page is recovered from" {
+  var pager = with_one_update()
+  pager.flush()
+  for at in [page_file.mark_offset, 256 + 30] { io.open_to_write("pages").write_at(at, "torn") }
+  pager = reopened()
+  expect pager.leaf(1).get("a") == "report"
 }
 
 test "a page file with no mark and no records' numbers is still read" {

@@ -4,6 +4,7 @@ import bytes
 import io
 import ./damage { Damage }
 import ./frame { Frame }
+import ./page { PageId }
 import ./record { Checkpoint, Record }
 
 // A log sequence number. Records are numbered from 1, and the count goes on from log to log.
@@ -27,6 +28,22 @@ pub fn History.is_clean(self) -> Bool {
 
 // The number of the first record that the log doesn't have.
 pub fn History.next_lsn(self) -> Lsn { @checkpoint_lsn + 1 + @records.size }
+
+// Returns the pages that the records hold in full.
+pub fn History.imaged_pages(self) -> Set<PageId> {
+  claim every id in result {
+    any logged in @records {
+      any image in logged.record.images() { image.id == id }
+    }
+  }
+
+  var ids = Set<PageId>()
+  for logged in @records {
+    for image in logged.record.images() { ids.add(image.id) }
+  }
+
+  ids
+}
 
 // A run adds only to a file that it has saved itself. An earlier run's may have a torn end, or
 // bytes that read back though their sync failed, so its whole frames are `unsaved` until copied.
