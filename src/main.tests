@@ -223,6 +223,16 @@ test "a page file that's cut short or blank is reported" with scenarios {
   })
 }
 
+test "another tree's page file is reported, even after the same number of records" with scenarios {
+  with_tree(() => {
+    _ = run_command("init other --page-size 256")
+    _ = run_command("run other -", input: "bob begin\nbob put a theirs\nbob commit")
+    _ = run_script("ann begin; ann put a ours; ann commit")
+    write_file("db/pages", read_file_bytes("other/pages") else panic("init makes the file"))
+    expect_damage("the page file and the log are from different trees")
+  })
+}
+
 test "get, tree and check show what's stored" with scenarios {
   with_tree(() => {
     _ = run_command("run db key-moved")
