@@ -274,7 +274,24 @@ test "a log that has lost its end is reported, or else leaves an earlier commit'
 
 fn crash(take _store: Engine) {}
 
-type StandIn = missing | cut_short | blank | older_copy
+type StandIn = missing | cut_short | blank | older_copy | other_trees
+
+// Works for a while, and crashes. Returns the page file as it was at an earlier crash.
+fn Trial.crash_twice(edit self) -> List<u8> {
+  @session(Settings {}, 60)
+  older_pages = io.read("db/pages")
+  @session(@random_settings(), @rng.below(30))
+  older_pages
+}
+
+// Returns the page file of a tree that has had the same steps, but with other values.
+fn pages_of_twin(seed: Int) -> List<u8> {
+  var twin = Trial { ..Trial.new(seed), steps: 300 }
+  _ = twin.crash_twice()
+  pages = io.read("db/pages")
+  io.remove_tree("db")
+  pages
+}
 
 // The log has the only copy of the latest commits, so the wrong page file mustn't cost it them.
 test "a stand-in for the page file gives the committed entries, or is refused and does no harm" (
@@ -282,10 +299,9 @@ test "a stand-in for the page file gives the committed entries, or is refused an
   stand_in: StandIn,
 ) {
   set_time_limit(120s)
+  other_pages = pages_of_twin(seed)
   var trial = Trial.new(seed)
-  trial.session(Settings {}, 60)
-  older_pages = io.read("db/pages")
-  trial.session(trial.random_settings(), trial.rng.below(30))
+  older_pages = trial.crash_twice()
 
   (log, pages) = (io.read("db/log"), io.read("db/pages"))
   match stand_in {
@@ -293,6 +309,7 @@ test "a stand-in for the page file gives the committed entries, or is refused an
     :cut_short => io.save("db/pages", pages[..trial.rng.below(pages.size)])
     :blank => io.save("db/pages", List.filled(pages.size, u8(0)))
     :older_copy => io.save("db/pages", older_pages)
+    :other_trees => io.save("db/pages", other_pages)
   }
 
   engine.recover("db") catch Damage(_) | io.Error { reason: :missing, .. } {
