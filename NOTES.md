@@ -31,7 +31,8 @@
   depends on. To find that out, the first command after a crash may read the whole page file.
 - A page file that's missing, cut short or blank is reported before recovery changes anything, so
   putting the right one back loses nothing. Any other damaged page is reported when it's read.
-- A page file from before the log's checkpoint is reported too. One from another tree may not be.
+- A page file from before the log's checkpoint is reported too. So is another tree's, unless its
+  mark is torn, or the two trees are copies of one, or both are from a release without tree ids.
 - If no page depends on the records at the log's end, their loss can't be noticed. So after a crash,
   damage to such a last write looks just like a torn write, and is dropped as one.
 - A torn write is assumed to harm only the bytes that were being written.

@@ -1,7 +1,13 @@
 // The failure for files that don't hold what the engine wrote.
 import ./page { PageId }
 
-pub type Damage = log(offset: Size) | stale_log | stale_pages | short_pages | page(PageId)
+pub type Damage =
+  | log(offset: Size)
+  | stale_log
+  | stale_pages
+  | short_pages
+  | other_tree
+  | page(PageId)
 
 pub Damage is Shown {
   fn text(self) -> LogLine {
@@ -10,6 +16,7 @@ pub Damage is Shown {
       :stale_log => "the log is older than the page file"
       :stale_pages => "the page file is older than the log"
       :short_pages => "the page file is cut short"
+      :other_tree => "the page file and the log are from different trees"
       :page(id) => "page {id} is damaged"
     }
   }

@@ -2,7 +2,7 @@
 // checksum of all that follows it, a stamp that says where it belongs, a size and the payload.
 import crc
 
-pub const header_size = 20
+const header_size = 20
 
 pub data Frame { stamp: Size, payload: [u8] }
 

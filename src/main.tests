@@ -7,6 +7,9 @@ import server/scenarios {
 const key_moved: [u8] = embed "../examples/key-moved.txt"
 const crash: [u8] = embed "../examples/crash.txt"
 
+// The files that those two scripts left, in the last release whose trees had no id.
+const earlier_tree = embed "samples/no-tree-id/"
+
 // Runs a test's commands on a machine that has an empty tree in the folder db.
 fn with_tree(scene: fn()) {
   scenarios.run(main, autostart: false, () => {
@@ -230,6 +233,15 @@ test "another tree's page file is reported, even after the same number of record
     _ = run_script("ann begin; ann put a ours; ann commit")
     write_file("db/pages", read_file_bytes("other/pages") else panic("init makes the file"))
     expect_damage("the page file and the log are from different trees")
+  })
+}
+
+test "a crashed tree from an earlier release is recovered, and goes on working" with scenarios {
+  with_tree(() => {
+    for (name, contents) in earlier_tree { write_file("db/{name}", contents) }
+    expect run_script("eve begin; eve put r80 Later; eve commit; flush; crash").exit_code == 4
+    expect scanned_keys() == "r20 r30 r35 r40 r45 r60 r80"
+    expect run_command("check db").exit_code == 0
   })
 }
 

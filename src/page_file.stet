@@ -5,20 +5,23 @@ import io
 import ./damage { Damage }
 import ./frame { Frame }
 import ./page { Layout, Page, PageId, header_id }
+import ./record { TreeId }
 import ./wal { History, Lsn }
 
 // The header has the start of its page, and the mark follows it.
 pub const mark_offset = 128
+const mark_space = 64
 
-// Ties the file to a checkpoint. While it's settled, no page has been written since that one, so
-// opening the file needn't look at the pages.
-data Mark { checkpoint_lsn: Lsn, is_settled: Bool }
+// Ties the file to a tree and a checkpoint. While it's settled, no page has been written since that
+// checkpoint, so opening the file needn't look at the pages.
+data Mark { tree_id: TreeId?, checkpoint_lsn: Lsn, is_settled: Bool }
 
 pub data Stored { page: Page, lsn: Lsn }
 
 pub type PageFile {
   file: io.File,
   layout: Layout,
+  pub readonly tree_id: TreeId?,
   checkpoint_lsn: Lsn,
   // Each run unsettles the file itself, since a mark that reads back may have failed to sync.
   is_unsettled: Bool = false,
@@ -34,6 +37,7 @@ pub fn open(path: Path, history: History) -> PageFile {
   pages = PageFile {
     file: io.open_to_write(path, create: history.checkpoint.page_count == 0),
     layout: history.checkpoint.layout,
+    tree_id: history.checkpoint.tree_id,
     checkpoint_lsn: history.checkpoint_lsn,
   }
 
@@ -48,7 +52,8 @@ fn PageFile.check_against(self, history: History) {
   claim if succeeds {
     every PageFile.read_mark(_) returned found {
       if found is some(mark) {
-        history.checkpoint_lsn <= mark.checkpoint_lsn <= last_lsn(history) + 1
+        mark.tree_id == history.checkpoint.tree_id
+          and history.checkpoint_lsn <= mark.checkpoint_lsn <= last_lsn(history) + 1
       }
     }
   }
@@ -73,6 +78,7 @@ fn PageFile.check_against(self, history: History) {
 
   stored_mark = @read_mark()
   if stored_mark is some(mark) {
+    if mark.tree_id != history.checkpoint.tree_id { fail Damage.other_tree }
     if mark.checkpoint_lsn < history.checkpoint_lsn { fail Damage.stale_pages }
     if mark.checkpoint_lsn > history.next_lsn() { fail Damage.stale_log }
   }
@@ -143,7 +149,7 @@ pub fn PageFile.write(edit self, id: PageId, stored: Stored) {
   }
 
   if not @is_unsettled {
-    @save_mark(Mark { checkpoint_lsn: @checkpoint_lsn, is_settled: false })
+    @save_mark(Mark { tree_id: @tree_id, checkpoint_lsn: @checkpoint_lsn, is_settled: false })
   }
 
   var framed = encode(id, stored)
@@ -162,15 +168,16 @@ pub fn PageFile.sync(self) { @file.sync() }
 pub fn PageFile.settle(edit self, checkpoint_lsn: Lsn) {
   claim if succeeds { io.File.sync returned _ and not @is_unsettled }
 
-  @save_mark(Mark { checkpoint_lsn, is_settled: true })
+  @save_mark(Mark { tree_id: @tree_id, checkpoint_lsn, is_settled: true })
 }
 
 fn PageFile.save_mark(edit self, mark: Mark) {
   claim if succeeds { io.File.sync returned _ }
   claim before io.File.sync(_) { io.File.write_at returned _ }
 
-  framed = Frame { stamp: mark.checkpoint_lsn, payload: [if mark.is_settled { 1 } else { 0 }] }
-  @file.write_at(mark_offset, framed.encode())
+  var payload: List<u8> = [if mark.is_settled { 1 } else { 0 }]
+  if mark.tree_id is some(id) { payload.put_le64(id) }
+  @file.write_at(mark_offset, Frame { stamp: mark.checkpoint_lsn, payload }.encode())
   @file.sync()
   @checkpoint_lsn = mark.checkpoint_lsn
   @is_unsettled = not mark.is_settled
@@ -178,9 +185,13 @@ fn PageFile.save_mark(edit self, mark: Mark) {
 
 // Returns none if the mark is torn, or has never been written.
 fn PageFile.read_mark(self) -> Mark? {
-  stored = try @file.read_exact(mark_offset, frame.header_size + 1)
+  stored = try @file.read_exact(mark_offset, mark_space)
   framed = try frame.decode(stored)
-  Mark { checkpoint_lsn: framed.stamp, is_settled: framed.payload == [1] }
+  Mark {
+    tree_id: framed.payload.le64(1),
+    checkpoint_lsn: framed.stamp,
+    is_settled: framed.payload.first() == 1,
+  }
 }
 
 pub fn encode(id: PageId, stored: Stored) -> List<u8> {

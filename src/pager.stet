@@ -1,5 +1,6 @@
 // The page file, its cache and its log. Pages change only by logged records. A changed page may be
 // written at any time, even with uncommitted entries on it, but never before those records are.
+import clock
 import io
 import lru { Lru }
 import ./batches { Batches }
@@ -35,7 +36,9 @@ fn pages_path(folder: Path) -> Path { "{folder}/pages" }
 // Saves the log of an empty tree. Its first recovery makes the page file.
 pub fn create(folder: Path, layout: Layout) {
   if has_tree(folder) { fail io.error(folder, :exists) }
-  var log = Wal.new(log_path(folder), Checkpoint { layout, page_count: 0, batches: Batches.new() })
+  tree_id = u64(clock.random_id(Int.max_value()))
+  checkpoint = Checkpoint { layout, page_count: 0, batches: Batches.new(), tree_id }
+  var log = Wal.new(log_path(folder), checkpoint)
   header = Image { id: header_id, page: :header(Header { root: 1, page_count: 2 }) }
   _ = log.append(:action(:create, [header, Image { id: 1, page: :leaf(Frozen.of(Node.new())) }]))
   log.sync()
@@ -164,7 +167,7 @@ pub fn Pager.checkpoint(edit self, batches: Batches) {
   page_count = @header().page_count
   @write_changed_pages()
   @file.settle(@wal.next_lsn)
-  @wal.start_over(Checkpoint { layout: @layout, page_count, batches })
+  @wal.start_over(Checkpoint { layout: @layout, page_count, batches, tree_id: @file.tree_id })
   @wal.sync()
   @imaged = Set()
 }

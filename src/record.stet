@@ -3,8 +3,11 @@ import bytes { Bytes }
 import ./batches { Batches, Change }
 import ./page { Layout, Page, PageId }
 
+// A random number that a tree's two files share. Trees from earlier releases have none.
+pub type TreeId = u64
+
 // Starts each log. The first `page_count` pages were safely in the page file at that time.
-pub data Checkpoint { layout: Layout, page_count: Size, batches: Batches }
+pub data Checkpoint { layout: Layout, page_count: Size, batches: Batches, tree_id: TreeId? = none }
 
 pub data Image { id: PageId, page: Page }
 
