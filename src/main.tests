@@ -276,6 +276,15 @@ test "keys outside ASCII are ordered and limited by their bytes" with scenarios 
   })
 }
 
+test "a form feed or a carriage return ends a key, in a put as in a delete" with scenarios {
+  with_tree(() => {
+    space = each("\u{c}", "\r")
+    script = "ann begin; ann put a{space} 1; ann get a{space} ; ann delete a{space} ; ann commit"
+    expect run_script(script) == CommandResult { stdout: "ann reads a: 1\nann committed\n" }
+    expect run_command("scan db") == CommandResult {}
+  })
+}
+
 test "an abandoned batch's pages stay until they're compacted" with scenarios {
   with_tree(() => {
     long = "v".repeat(73)
