@@ -15,6 +15,15 @@ test "a missing or extra word is a mistake" {
   expect parse_line(line) fails Problem.not_a_step
 }
 
+test "whatever surrounds a key, put, get and delete agree on which key it is" {
+  odd = Char(u8(each(1..128)))
+  written = each("{odd}k", "k{odd}", "k{odd}{odd}")
+  some(:request(_, :put(key, "value"))) =
+    parse_line("ann put {written} value") else panic("it's a put of that value")
+  expect parse_line("ann get {written}") == Step.request("ann", :get(key))
+  expect parse_line("ann delete {written}") == Step.request("ann", :delete(key))
+}
+
 test "a mistake names its script and its line" {
   first = Script { name: "one", text: "ann begin" }
   expect schedule(
