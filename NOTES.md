@@ -16,7 +16,8 @@
 
 ## Other rules
 - Keys are ordered by their bytes. A key is one word, and a value is the rest of its line, trimmed.
-  A value may be empty. Scripts are UTF-8, with no NUL bytes.
+  A value may be empty. Scripts are UTF-8, with no NUL bytes. A space, a tab, a carriage return or a
+  form feed ends a word.
 - A key can take a sixteenth of a page. A key and its value can take 7/16 of a page, less 38 bytes.
 - A worker's `get` needs no open batch, and doesn't hold the key. Deleting a missing key is refused.
 - A batch can still commit after one of its steps was refused. The run then exits with 1.

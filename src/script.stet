@@ -121,11 +121,9 @@ fn parse_request(text: Str) -> Request? {
   }
 }
 
-const blank = ascii_set(" \t")
-
 // Returns the first word and the rest, both trimmed.
 fn first_word(text: Str) -> (Str, Str) {
   trimmed = text.trim()
-  end = trimmed.find_in(blank) else trimmed.size
-  (trimmed[..end], trimmed[end..].trim())
+  word = trimmed.words().first() else ""
+  (word, trimmed[word.size..].trim())
 }
