@@ -41,6 +41,17 @@ pub fn create(folder: Path, layout: Layout) {
 pub fn open(folder: Path, settings: Settings = Settings {}) -> Engine {
   claim if succeeds { result.batches.open.is_empty() }
 
+  // Recovery is skipped only if the log has nothing to redo or undo, and it starts from the batches
+  // that were open at the checkpoint.
+  claim if succeeds {
+    any pager.open(_, _) returned (_, found) {
+      (found.records.is_empty() and found.checkpoint.batches.open.is_empty())
+        or any Engine.recover(_, given) returned _ { identical(given, found) }
+    }
+  }
+
+  claim before Engine.recover(opened, given) { identical(opened.batches, given.checkpoint.batches) }
+
   lock = io.lock("{folder}/")
   (pages, history) = pager.open(folder, settings.cache_pages)
   var engine = Engine {
@@ -263,6 +274,9 @@ pub fn Engine.flush(edit self) { @pager.flush() }
 
 // Does nothing if nothing has been logged since the last one.
 pub fn Engine.checkpoint(edit self) {
+  // The new log has all that it takes to undo the open batches.
+  claim before Pager.checkpoint(_, batches) { identical(batches, old @batches) }
+
   if @pager.wal.growth > 0 { @pager.checkpoint(@batches) }
 }
 
