@@ -8,7 +8,7 @@ import ./damage { Damage }
 import ./node { Node }
 import ./page { Branch, Header, Layout, Page, PageId, header_id }
 import ./page_file { PageFile, Stored }
-import ./record { Checkpoint, Image, Record }
+import ./record { Checkpoint, Image, Record, Write }
 import ./wal { History, Lsn, Wal }
 
 pub type CachePages = Int where it >= 1
@@ -111,12 +111,11 @@ fn Pager.count_down_to_crash(edit self) {
 // never depends on what a crash left in the page file.
 pub fn Pager.apply(edit self, lsn: Lsn, record: Record) {
   // A change to a key ends up on the page that the record names, which is then due to be written.
-  claim if succeeds and record.write() is some(write) {
-    lru.value_of(@cache, write.page) is some(cached)
-      and cached.dirty_lsn == lsn
-      and cached.page is :leaf(leaf)
-      and leaf.get(write.key) == write.value
+  claim if succeeds and record is :update(_, change, after) {
+    @has_made(lsn, Write { page: change.page, key: change.key, value: after })
   }
+
+  claim if succeeds and record is :undo(_, write) { @has_made(lsn, write) }
 
   for image in record.images() {
     @imaged.add(image.id)
@@ -133,6 +132,13 @@ pub fn Pager.apply(edit self, lsn: Lsn, record: Record) {
   }
 }
 
+spec fn Pager.has_made(self, lsn: Lsn, write: Write) -> Bool {
+  lru.value_of(@cache, write.page) is some(cached)
+    and cached.dirty_lsn == lsn
+    and cached.page is :leaf(leaf)
+    and leaf.get(write.key) == write.value
+}
+
 pub fn Pager.sync_log(edit self) { @wal.sync() }
 
 // Syncs the log, and then writes and syncs every changed page.
@@ -144,6 +150,17 @@ pub fn Pager.flush(edit self) {
 fn Pager.write_changed_pages(edit self) {
   claim if succeeds {
     every entry in @cache.entries { entry.value.dirty_lsn is none }
+  }
+
+  // Each page that had changed is written as it is in the cache.
+  claim if succeeds {
+    every entry in old @cache.entries {
+      if entry.value.dirty_lsn is some(lsn) {
+        any PageFile.write(_, id, stored) returned _ {
+          id == entry.key and stored == Stored { page: entry.value.page, lsn }
+        }
+      }
+    }
   }
 
   @wal.sync()

@@ -101,6 +101,17 @@ pub fn Wal.sync(edit self) {
   claim if succeeds { @synced_below == @next_lsn }
   claim if @synced_below != old @synced_below { io.File.sync returned _ or io.save returned _ }
 
+  // What's synced ends with a frame of the records that were waiting.
+  claim before Frame.encode(unwritten) {
+    unwritten.stamp == old @buffer_lsn and unwritten.payload == old @buffer
+  }
+
+  claim before io.File.sync(_) {
+    any io.File.add(_, written) returned _ { ends_with_frame(written) }
+  }
+
+  claim before io.save(_, written, is_durable) { is_durable and ends_with_frame(written) }
+
   if @synced_below == @next_lsn { return }
   framed = Frame { stamp: @buffer_lsn, payload: @buffer }.encode()
   match @storage {
@@ -117,6 +128,10 @@ pub fn Wal.sync(edit self) {
   @buffer.clear()
   @buffer_lsn = @next_lsn
   @synced_below = @next_lsn
+}
+
+spec fn ends_with_frame(written: [u8]) -> Bool {
+  any Frame.encode(_) returned framed { written.ends_with(framed) }
 }
 
 fn parse(stored: [u8]) -> History {
