@@ -49,6 +49,8 @@ pub fn open(path: Path, history: History) -> PageFile {
 // Fails if the pages lack changes that redo wouldn't repeat, or have some that the log has lost.
 // It can't wait until a page is read, since new records would by then have the lost ones' numbers.
 fn PageFile.check_against(self, history: History) {
+  // The mark is read, and if there is one, it's from this tree and this log.
+  claim if succeeds { PageFile.read_mark returned _ }
   claim if succeeds {
     every PageFile.read_mark(_) returned found {
       if found is some(mark) {
