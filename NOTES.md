@@ -5,6 +5,16 @@
   doesn't. The pages stay until later work merges them.
 - What if two open batches want one key? The second one's step is refused, and its batch stays open.
   Nobody waits, so a script runs in exactly the order in which it's written.
+- Should damage to the log's end be told apart from a torn write? After a crash, it's dropped as one
+  unless a page depends on it, even if it held acknowledged commits, and the command exits with 0.
+  Telling them apart would take a second sync for each commit.
+- Must the tree survive a disk that wrecks a whole sector in a power cut? A torn write is assumed to
+  harm only the bytes that were being written. Otherwise a power cut could take earlier commits in
+  the log's last sector, or the header. The cure is to align the log, the mark and pages to sectors.
+- Must it survive a disk that loses a synced write? One page that has gone back to an older version
+  of itself is read without complaint. Noticing it would take a checksum of each page in its parent.
+- Is a split finished before its record is synced? It's synced with the next commit or page write,
+  so a crash before then loses a split that the trace has shown. No committed entry depends on it.
 
 ## Rules that must always hold
 1. Rolling back my batch takes back all of my changes, and never touches anybody else's keys.
@@ -34,6 +44,3 @@
   putting the right one back loses nothing. Any other damaged page is reported when it's read.
 - A page file from before the log's checkpoint is reported too. So is another tree's, unless its
   mark is torn, or the two trees are copies of one, or both are from a release without tree ids.
-- If no page depends on the records at the log's end, their loss can't be noticed. So after a crash,
-  damage to such a last write looks just like a torn write, and is dropped as one.
-- A torn write is assumed to harm only the bytes that were being written.

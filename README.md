@@ -68,10 +68,13 @@ Now crash with a batch open. Recovery repeats the log, and then rolls back what 
 | `log DIR` | Prints the log as it is, without recovering |
 
 `--quiet` leaves out the trace. With `--crash-after N`, `run` and `recover` crash once they have
-logged N records, which may be partway through a rollback. Commands on one tree wait for each other.
+logged N records, which may be partway through a rollback. Commands on one tree wait for each other,
+so save a long `scan` to a file before you loop over it with other commands.
 
 The exit code is 1 for a refused step or a missing key, 2 for a bad command line or script, 3 for a
-failing disk or a missing or damaged tree, and 4 for a crash that you asked for.
+failing disk or a missing or damaged tree, and 4 for a crash that you asked for. Output that can't be
+written gives 101, though the run's commits are made. A closed pipe gives 141, and stops a run as a
+crash would.
 
 ## Scripts
 
@@ -113,11 +116,16 @@ Proved:
   its capacity. Otherwise undo logs the page that the search found. That a leaf within its capacity
   fits in a page on disk is tested, and checked on every write.
 - **Recovery** redoes every record once, in order, before it rolls anything back. A commit's record
-  ends its batch, and no batch is open once the tree has been opened.
+  ends its batch, and no batch is open once the tree has been opened. Recovery is skipped only if the
+  log has nothing to redo or undo, and it starts from the batches that the checkpoint saved.
 - **The log.** A commit is acknowledged only after its record is added to the log and the log has been
-  synced. A logged change to a key is made on the cached page that it names. A checkpoint syncs the
-  page file before it drops the old log. That a page is never written before its records are synced
-  is checked on every write.
+  synced, and a sync first writes the records that were waiting. A logged change to a key is made on
+  the cached page that it names. A checkpoint writes every changed page in the cache and syncs the
+  page file before it drops the old log, and it keeps the open batches. That a page is never written
+  before its records are synced is checked on every write.
+- **The wrong page file** stops the tree from opening: one that's too short for the checkpoint's
+  pages, one whose mark names another tree or an earlier checkpoint, and one with no mark that lacks
+  a page which the log can't replace. That each tree gets and keeps its own id is only tested.
 - **A page that's newer than the log** stops the tree from opening, unless the page isn't whole, or
   the file's mark says that none has been written since a checkpoint that the log reaches. That the
   mark and the pages' record numbers are kept true is only tested.
@@ -126,8 +134,8 @@ Only tested:
 - That those steps add up: the whole tree stays sound, a rollback leaves the entries as if its batch
   had never been, and after recovery the tree holds exactly the committed entries. src/model.tests
   compares every read, rollback and recovery of random interleavings with a plain model, through
-  crashes, torn writes, failed syncs, crashes during recovery and losses of the log's end. It uses
-  pages of 256 to 65,536 bytes, and keys outside ASCII.
+  crashes, torn writes, failed syncs, crashes during recovery, losses of the log's end and wrong
+  page files. It uses pages of 256 to 65,536 bytes, and keys outside ASCII.
 - That the cache, the page file and the log give back what was put in them.
 - When pages merge, when the log starts over, and the order and the ends of a scan.
 - The files' format, the scripts, the trace and the commands. src/main.tests runs those under
