@@ -1,20 +1,7 @@
 # Notes
 
 ## Open questions
-- May a rollback merge the pages that it empties? That would look like reversing a split, so it
-  doesn't. The pages stay until later work merges them.
-- What if two open batches want one key? The second one's step is refused, and its batch stays open.
-  Nobody waits, so a script runs in exactly the order in which it's written.
-- Should damage to the log's end be told apart from a torn write? After a crash, it's dropped as one
-  unless a page depends on it, even if it held acknowledged commits, and the command exits with 0.
-  Telling them apart would take a second sync for each commit.
-- Must the tree survive a disk that wrecks a whole sector in a power cut? A torn write is assumed to
-  harm only the bytes that were being written. Otherwise a power cut could take earlier commits in
-  the log's last sector, or the header. The cure is to align the log, the mark and pages to sectors.
-- Must it survive a disk that loses a synced write? One page that has gone back to an older version
-  of itself is read without complaint. Noticing it would take a checksum of each page in its parent.
-- Is a split finished before its record is synced? It's synced with the next commit or page write,
-  so a crash before then loses a split that the trace has shown. No committed entry depends on it.
+None.
 
 ## Rules that must always hold
 1. Rolling back my batch takes back all of my changes, and never touches anybody else's keys.
@@ -29,15 +16,24 @@
   A value may be empty. Scripts are UTF-8, with no NUL bytes. A space, a tab, a carriage return or a
   form feed ends a word.
 - A key can take a sixteenth of a page. A key and its value can take 7/16 of a page, less 38 bytes.
+- A step on a key that another batch holds is refused, and doesn't wait. So a script runs in exactly
+  the order in which it's written.
 - A worker's `get` needs no open batch, and doesn't hold the key. Deleting a missing key is refused.
 - A batch can still commit after one of its steps was refused. The run then exits with 1.
 - A page that a delete or a shorter value leaves under a quarter full merges with a neighbor that has
   the same parent, if they fit on one page. Freed pages are used again, but the file never shrinks.
+- A rollback never merges pages. Those that it empties stay until later work merges them.
+- A split or a merge is safe from a crash once its record is synced, and not before. That happens
+  with the next commit or page write, so the trace can show one that a crash then loses.
 - The log starts over at a checkpoint: after a run or a recovery, and whenever a batch's record finds
-  that it has grown by 32 MiB (or by the size of the last checkpoint, if that's more). Splits and
-  merges, even a whole `compact`, don't start one. So `log` has most to show after a crash.
+  that it has grown by 32 MiB (or by the size of the last checkpoint, if that's more). So `log` has
+  most to show after a crash.
+- `compact` starts no checkpoint, and nor does any other split or merge.
 - Recovery, and the end of a run, roll back open batches in order of their workers' names.
 - A commit that a crash or a disk error cuts off before it's acknowledged is kept whole or not at all.
+- A torn write is taken to harm only the bytes being written, and the disk is trusted to keep what
+  it has synced. So damage to the log's end after a crash passes for a torn write and can drop
+  acknowledged commits, a wrecked sector isn't survived, and one page that reverts goes unnoticed.
 - Damaged files are reported and not repaired, and so is a log that has lost a record that a page
   depends on. To find that out, the first command after a crash may read the whole page file.
 - A page file that's missing, cut short or blank is reported before recovery changes anything, so

@@ -94,6 +94,18 @@ Each line is a step, and one that starts with `#` is a comment. If any line is w
 One script can interleave many workers. Several scripts take turns, a step at a time, or in a
 shuffled order that `--seed N` repeats. A worker can appear in only one of them.
 
+## What the disk has to do
+
+pagetree survives crashes and power cuts if a torn write harms only the bytes being written, and the
+disk keeps what it has synced. That leaves three limits, so keep backups:
+
+- **Damage to the end of the log can lose commits that you were told were made.** After a crash, it
+  passes for a torn write. Unless a page depends on it, recovery drops it and the command succeeds.
+- **A wrecked sector isn't survived.** If a power cut ruins a whole sector, and not just the bytes
+  being written, it can take earlier commits or leave the tree unreadable.
+- **One page that goes back to an older version of itself isn't noticed.** Its old entries are shown
+  as if they were current, and `check` can pass.
+
 ## What's proved, and what's tested
 
 Each proof is about one call that returns, and takes the pages as the cache gives them to it.

@@ -209,6 +209,28 @@ test "recovery keeps a commit and a split, and undoes the rest" {
   expect Trace.lines.is_empty()
 }
 
+test "a split survives a crash once its record is synced, and not before" {
+  var engine = empty_engine()
+  engine.start("ann", "a b c")
+  is_synced = each(false, true)
+  if is_synced { engine.save("bob", "") }
+  crash(engine)
+
+  engine = open("db")
+  expect engine.leaves() == if is_synced { "1: 2:" } else { "1:" }
+}
+
+test "compact starts no checkpoint, however much it logs" {
+  var engine = empty_engine()
+  engine.start("ann", "a b c")
+  engine.roll_back("ann")
+  engine.checkpoint()
+  engine.checkpoint_bytes = 1
+  engine.compact()
+  expect engine.leaves() == "1:"
+  expect engine.pager.wal.growth > engine.pager.wal.checkpoint_size
+}
+
 test "a torn end is dropped even if nothing else is left to recover" {
   crash(empty_engine())
   io.open_to_write("db/log").add("torn")
