@@ -1,0 +1,81 @@
+// Several commands at once on one tree. These tests run the real main on a simulated machine.
+import sim
+import tasks
+import server/scenarios { CommandResult, HostProcess, becomes_true, run_command, start_command }
+import ./main as pagetree
+
+// Whether anybody is reading the output of the commands that `start_unread` starts.
+shared port Pipes = PipeState { is_read, start_reading }
+
+type PipeState { has_reader: Bool = false }
+
+fn PipeState.is_read(self) -> Bool { @has_reader }
+fn PipeState.start_reading(edit self) { @has_reader = true }
+
+with Pipes = PipeState {}
+
+// An output that has room for one line, and then blocks its command until it's read.
+type FullPipe {}
+
+FullPipe is Console {
+  fn print(self, text: Str) {
+    Console.print(text)
+    _ = Stdout.flush()
+    while not Pipes.is_read() { sim.block_core(1s) }
+  }
+
+  fn line(self, _text: LogLine) { panic("pagetree prints with Console.print") }
+}
+
+fn main_with_full_pipe() -> u8 {
+  with Console = FullPipe {} { pagetree.main() }
+}
+
+fn start_unread(arguments: Str) -> HostProcess { start_command(arguments, program: "unread") }
+fn has_printed(process: HostProcess) -> Bool { not process.stdout().is_empty() }
+
+// Runs a scene on a tree with two committed entries. A crash leaves uncommitted ones there too.
+fn with_tree(has_crashed: Bool, scene: fn()) {
+  scenarios.run(pagetree.main, autostart: false, other_programs: _ => main_with_full_pipe(), () => {
+    expect run_command("init db --page-size 256") == CommandResult {}
+    script = "ann begin; ann put a 1; ann put b 2; ann commit; bob begin; bob put a 3; bob put c 4"
+    ending = if has_crashed { "flush; crash" } else { "bob abort" }
+    _ = run_command("run db -", input: "{script}; {ending}".replace("; ", "\n"))
+    scene()
+  })
+}
+
+const totals = "2 entries, 1 leaf, 0 branches, 0 free pages, height 1\n"
+
+table Reading | arguments: Str | output: Str {
+  scan        | "scan db"      | "a 1\nb 2\n"
+  get         | "get db a"     | "1\n"
+  tree        | "tree db"      | "page 1 [..) leaf: a b\n{totals}"
+  check       | "check db"     | totals
+  log         | "log db"       | "15: checkpoint\n"
+}
+
+type Readings = List<Reading> where 2 <= it.size <= 4
+
+test "no reader waits for another's output to be read" (drawn: Readings, has_crashed: Bool)
+    with scenarios {
+  // A recovery is allowed to wait for a `log`.
+  readings = drawn.filter(reading => not (has_crashed and reading is :log))
+  with_tree(has_crashed, () => {
+    sim.set_max_delay(100ms)
+    readers = simulate(only: [], () => {
+      started = tasks.map(readings, reading => start_unread(reading.arguments))
+      expect becomes_true(1m, () => started.all(reader => has_printed(reader)))
+      started
+    })
+
+    Pipes.start_reading()
+    for at, reader in readers {
+      expect reader.wait_for_exit(1m) == 0
+      expect reader.stdout() == readings[at].output
+    }
+
+    recoveries = readers.sum(reader => reader.stderr().count("recovery: done"))
+    expect recoveries == if has_crashed and not readers.is_empty() { 1 } else { 0 }
+  })
+}
