@@ -10,6 +10,10 @@ None.
 4. Undo uses the original page exactly when the key still belongs there and the change fits.
 5. After recovery, the tree holds exactly the committed entries, even if recovery itself crashed.
 6. Once I'm told that my batch is committed, no crash or power cut loses it.
+7. A reader shows exactly the committed entries of one moment, whatever other commands are running.
+8. While one command changes the tree's files, no other reads or changes them.
+9. A reader whose standard output is waiting to be read never holds up another reader. The one
+   exception is that a recovery waits for a `log` that's still printing.
 
 ## Other rules
 - Keys are ordered by their bytes. A key is one word, and a value is the rest of its line, trimmed.
@@ -29,6 +33,7 @@ None.
   that it has grown by 32 MiB (or by the size of the last checkpoint, if that's more). So `log` has
   most to show after a crash.
 - `compact` starts no checkpoint, and nor does any other split or merge.
+- A reader of a tree that needs no recovery opens neither file for writing.
 - Recovery, and the end of a run, roll back open batches in order of their workers' names.
 - A commit that a crash or a disk error cuts off before it's acknowledged is kept whole or not at all.
 - A torn write is taken to harm only the bytes being written, and the disk is trusted to keep what

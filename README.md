@@ -68,13 +68,32 @@ Now crash with a batch open. Recovery repeats the log, and then rolls back what 
 | `log DIR` | Prints the log as it is, without recovering |
 
 `--quiet` leaves out the trace. With `--crash-after N`, `run` and `recover` crash once they have
-logged N records, which may be partway through a rollback. Commands on one tree wait for each other,
-so save a long `scan` to a file before you loop over it with other commands.
+logged N records, which may be partway through a rollback.
 
 The exit code is 1 for a refused step or a missing key, 2 for a bad command line or script, 3 for a
 failing disk or a missing or damaged tree, and 4 for a crash that you asked for. Output that can't be
 written gives 101, though the run's commits are made. A closed pipe gives 141, and stops a run as a
 crash would.
+
+## Several commands at once
+
+`scan`, `get`, `tree`, `check` and `log` are readers. Any number can read one tree at once, however
+slowly their output is read, so this works:
+
+    tmp/main scan tmp/db | while read key value; do tmp/main get tmp/db "$key"; done
+
+`init`, `run` and `recover` have the tree to themselves. They wait for the readers, and readers wait
+for them, but one that's only waiting holds up nobody. After a crash, the first reader other than
+`log` recovers the tree, and has it to itself for just that long.
+
+There are three limits:
+
+- **A `run` inside that loop waits for the `scan`,** and a long scan waits for the loop, so neither
+  ends. Save the scan to a file first, or pipe it through `sed` into one `run DIR -`, which reads its
+  scripts before it waits.
+- **Readers that keep overlapping can keep a run waiting,** and an `init` or a `recover` too.
+- **A recovery waits for a `log` that's still printing,** and so do the readers that need it. After a
+  crash, save a long `log` to a file before you loop over it with other commands.
 
 ## Scripts
 

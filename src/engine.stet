@@ -1,5 +1,7 @@
 // Batches of changes to the shared tree, which commit or roll back as a whole. After any failure
 // but a Refusal, drop the Engine and open it again.
+part reader
+
 import io
 import ./batches { Batch, Batches, Change }
 import ./node { KeyRange }
@@ -13,11 +15,12 @@ import ./undo
 import ./wal { History, Logged, Wal }
 
 pub const default_cache_pages = 4096
+const default_checkpoint_bytes = 32 << 20
 
 pub data Settings {
   cache_pages: CachePages = default_cache_pages,
-  checkpoint_bytes: Size = 32 << 20,  // how much the log grows before it's started over
-  crash_after: RecordCount? = none,   // see `Pager.crash_after`
+  checkpoint_bytes: Size = default_checkpoint_bytes,  // the log's growth before it's started over
+  crash_after: RecordCount? = none,                   // see `Pager.crash_after`
 }
 
 // Why a step wasn't taken. Nothing has changed, and an open batch stays open.
@@ -29,7 +32,12 @@ pub type Refusal =
   | key_too_long(max_size: Int)
   | entry_too_large(max_size: Int)
 
-pub type Engine { pager: Pager, batches: Batches, checkpoint_bytes: Size, lock: io.Lock }
+pub type Engine {
+  pager: Pager,
+  batches: Batches,
+  checkpoint_bytes: Size = default_checkpoint_bytes,
+  lock: io.Lock,
+}
 
 pub fn create(folder: Path, layout: Layout) {
   io.make_folders(folder)
@@ -37,8 +45,13 @@ pub fn create(folder: Path, layout: Layout) {
   pager.create(folder, layout)
 }
 
-// Waits until no other Engine has the folder open, and recovers if the last one didn't finish.
+// Waits until no other Engine or Reader has the folder open, and recovers if that's needed.
 pub fn open(folder: Path, settings: Settings = Settings {}) -> Engine {
+  open_locked(folder, io.lock("{folder}/"), settings)
+}
+
+// Takes the folder's exclusive lock.
+fn open_locked(folder: Path, take lock: io.Lock, settings: Settings) -> Engine {
   claim if succeeds { result.batches.open.is_empty() }
 
   // Recovery is skipped only if the log has nothing to redo or undo, and it starts from the batches
@@ -52,7 +65,6 @@ pub fn open(folder: Path, settings: Settings = Settings {}) -> Engine {
 
   claim before Engine.recover(opened, given) { identical(opened.batches, given.checkpoint.batches) }
 
-  lock = io.lock("{folder}/")
   (pages, history) = pager.open(folder, settings.cache_pages)
   var engine = Engine {
     pager: pages,

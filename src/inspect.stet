@@ -1,13 +1,13 @@
 // Prints the tree's pages and the log's records for people to read.
 import io
-import ./engine { Engine }
+import ./engine { Reader }
 import ./page { Page }
 import ./pager
 import ./survey { Summary }
 import ./wal
 
-pub fn print_tree(edit engine: Engine) {
-  summary = engine.survey((position, page) => {
+pub fn print_tree(edit reader: Reader) {
+  summary = reader.survey((position, page) => {
     indent = "  ".repeat(position.depth - 1)
     Console.print("{indent}page {position.id} {position.range} {contents(page)}")
   })
@@ -33,7 +33,7 @@ pub fn print_summary(summary: Summary) {
 
 // Shows what recovery would find, without recovering.
 pub fn print_log(folder: Path) {
-  _lock = io.lock("{folder}/")
+  _lock = io.lock("{folder}/", shared: true)
   (_, history) = wal.open(pager.log_path(folder))
   Console.print("{history.checkpoint_lsn}: checkpoint")
   for worker, batch in history.checkpoint.batches.open {

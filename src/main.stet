@@ -120,21 +120,21 @@ fn execute(command: Command) -> Exit {
       Console.print("nothing is left to recover")
     }
     :scan(folder, options) => {
-      var store = engine.open(folder.path())
+      var reader = engine.open_to_read(folder.path())
       range = KeyRange { low: options.from else "", high: options.before }
-      store.scan(range, (key, value) => Console.print("{key} {value}"))
+      reader.scan(range, (key, value) => Console.print("{key} {value}"))
     }
     :get(folder, key) => {
-      var store = engine.open(folder.path())
-      Console.print(store.lookup(key) else return report(:refused, "there's no key {key}"))
+      var reader = engine.open_to_read(folder.path())
+      Console.print(reader.lookup(key) else return report(:refused, "there's no key {key}"))
     }
     :tree(folder) => {
-      var store = engine.open(folder.path())
-      inspect.print_tree(edit store)
+      var reader = engine.open_to_read(folder.path())
+      inspect.print_tree(edit reader)
     }
     :check(folder) => {
-      var store = engine.open(folder.path())
-      inspect.print_summary(store.survey((_, _) => {}))
+      var reader = engine.open_to_read(folder.path())
+      inspect.print_summary(reader.survey((_, _) => {}))
     }
     :log(folder) => inspect.print_log(folder.path())
   }

@@ -226,6 +226,13 @@ test "a page file that's cut short or blank is reported" with scenarios {
   })
 }
 
+test "a page file with more pages than the log knows of is reported" with scenarios {
+  with_tree(() => {
+    write_file("db/pages", stored("pages") + List.filled(each(1, 256), u8(0)))
+    expect_damage("the log is older than the page file")
+  })
+}
+
 test "another tree's page file is reported, even after the same number of records" with scenarios {
   with_tree(() => {
     _ = run_command("init other --page-size 256")

@@ -20,7 +20,7 @@ pub data Stored { page: Page, lsn: Lsn }
 
 pub type PageFile {
   file: io.File,
-  layout: Layout,
+  pub readonly layout: Layout,
   pub readonly tree_id: TreeId?,
   checkpoint_lsn: Lsn,
   // Each run unsettles the file itself, since a mark that reads back may have failed to sync.
@@ -34,15 +34,29 @@ pub fn open(path: Path, history: History) -> PageFile {
   claim if succeeds { PageFile.check_against(_, history) returned _ }
 
   // Only a tree that has never been recovered has no page file yet.
+  pages = checked(io.open_to_write(path, create: history.checkpoint.page_count == 0), history)
+  pages.cut_new_pages(history)
+  pages
+}
+
+// Opens the file so that it can't be written, which is all that a clean log calls for.
+pub fn open_to_read(path: Path, history: History) -> PageFile {
+  require history.is_clean()
+
+  pages = checked(io.open(path), history)
+  if pages.page_count() > history.checkpoint.page_count { fail Damage.stale_log }
+  pages
+}
+
+fn checked(take file: io.File, history: History) -> PageFile {
   pages = PageFile {
-    file: io.open_to_write(path, create: history.checkpoint.page_count == 0),
+    file,
     layout: history.checkpoint.layout,
     tree_id: history.checkpoint.tree_id,
     checkpoint_lsn: history.checkpoint_lsn,
   }
 
   pages.check_against(history)
-  pages.cut_new_pages(history)
   pages
 }
 

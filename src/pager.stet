@@ -60,9 +60,17 @@ pub fn open(folder: Path, cache_pages: CachePages) -> (Pager, History) {
   }
 
   (log, history) = wal.open(log_path(folder))
-  layout = history.checkpoint.layout
-  file = page_file.open(pages_path(folder), history)
-  (Pager { layout, wal: log, file, cache: Lru.new(cache_pages, max_weight: 0) }, history)
+  (Pager.new(log, page_file.open(pages_path(folder), history), cache_pages), history)
+}
+
+// Returns a pager that's only for reading, or none if the log has something to recover.
+pub fn open_if_clean(folder: Path, cache_pages: CachePages) -> Pager? {
+  (log, history) = try wal.open_if_clean(log_path(folder))
+  Pager.new(log, page_file.open_to_read(pages_path(folder), history), cache_pages)
+}
+
+fn Pager.new(take log: Wal, take file: PageFile, cache_pages: CachePages) -> Pager {
+  Pager { layout: file.layout, wal: log, file, cache: Lru.new(cache_pages, max_weight: 0) }
 }
 
 pub fn Pager.page(edit self, id: PageId) -> Page { @cached(id).page }

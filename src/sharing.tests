@@ -1,7 +1,9 @@
 // Several commands at once on one tree. These tests run the real main on a simulated machine.
 import sim
 import tasks
-import server/scenarios { CommandResult, HostProcess, becomes_true, run_command, start_command }
+import server/scenarios {
+  CommandResult, HostProcess, becomes_true, run_command, start_command, wait,
+}
 import ./main as pagetree
 
 // Whether anybody is reading the output of the commands that `start_unread` starts.
@@ -77,5 +79,28 @@ test "no reader waits for another's output to be read" (drawn: Readings, has_cra
 
     recoveries = readers.sum(reader => reader.stderr().count("recovery: done"))
     expect recoveries == if has_crashed and not readers.is_empty() { 1 } else { 0 }
+  })
+}
+
+test "a recovery waits for a log that's still printing, and says so as a run would" with scenarios {
+  with_tree(has_crashed: true, () => {
+    log = start_unread("log db")
+    expect becomes_true(1s, () => has_printed(log))
+    reader = start_command("get db a -q")
+    writer = start_command("init db")
+    wait(9s)
+    expect reader.stderr() == ""
+    wait(30s)
+    expect reader.stderr().starts_with("waiting for the lock on db/")
+    expect reader.stderr() == writer.stderr()
+
+    // Another log can still come and go, and finds nothing recovered.
+    other_log = start_command("log db")
+    expect other_log.wait_for_exit(1s) == 0
+    expect reader.exit_code() is none
+
+    Pipes.start_reading()
+    expect reader.wait_for_exit(1s) == 0 and reader.stdout() == "1\n"
+    expect other_log.stdout() == log.stdout()
   })
 }

@@ -2,6 +2,7 @@
 // So a crash can tear only the last frame, and a bad frame with a good one after it is damage.
 import bytes
 import io
+import system
 import ./damage { Damage }
 import ./frame { Frame }
 import ./page { PageId }
@@ -67,8 +68,20 @@ pub fn Wal.new(path: Path, take checkpoint: Checkpoint) -> Wal {
   wal
 }
 
-pub fn open(path: Path) -> (Wal, History) {
-  var stored = io.read(path)
+// A clean log is one checkpoint with no batches, which takes far less than this.
+const max_clean_size = 1024
+
+// Returns none if there's something to recover. That's quick to ask, however long the log is.
+pub fn open_if_clean(path: Path) -> (Wal, History)? {
+  (log, history) = open(path, max_clean_size) catch io.Error { reason: :too_large, .. } {
+    return none
+  }
+
+  if history.is_clean() { (log, history) } else { none }
+}
+
+pub fn open(path: Path, max_size: Int = system.no_limit) -> (Wal, History) {
+  var stored = io.read(path, max_size)
   history = parse(stored)
   stored.truncate(stored.size - history.torn_size)
   next_lsn = history.next_lsn()

@@ -60,3 +60,22 @@ test "a checkpoint replaces the log, and an old log's frames aren't replayed aft
   io.save("log", io.read("log") + old_log)
   expect saved_records() == [(4, :begin("bob"))]
 }
+
+test "a log counts as clean exactly when it has nothing to recover, whatever its size" {
+  // These numbers take the most space that they can.
+  var checkpoint = Checkpoint {
+    layout: Layout { page_size: 65_536 },
+    page_count: 1 << 56,
+    batches: Batches.new(),
+    tree_id: u64.max_value(),
+  }
+
+  name = "a".repeat(each(1, 2 * max_clean_size))
+  (has_batch, has_record, is_torn) = (each(false, true), each(false, true), each(false, true))
+  if has_batch { checkpoint.batches.begin(name) }
+  var wal = Wal.new("log", checkpoint)
+  wal.sync()
+  if has_record { add_synced(edit wal, name) }
+  if is_torn { io.open_to_write("log").add(name) }
+  expect (open_if_clean("log") is none) == (has_batch or has_record or is_torn)
+}
