@@ -1,6 +1,7 @@
 // Several commands at once on one tree. These tests run the real main on a simulated machine.
 import sim
 import tasks
+import unix { Stderr }
 import server/scenarios {
   CommandResult, HostProcess, becomes_true, run_command, start_command, wait,
 }
@@ -23,22 +24,45 @@ FullPipe is Console {
   fn print(self, text: Str) {
     Console.print(text)
     _ = Stdout.flush()
-    while not Pipes.is_read() { sim.block_core(1s) }
+    block_until_read()
   }
 
   fn line(self, _text: LogLine) { panic("pagetree prints with Console.print") }
 }
 
-fn main_with_full_pipe() -> u8 {
-  with Console = FullPipe {} { pagetree.main() }
+FullPipe is Stderr {
+  fn write(self, bytes: [u8]) -> Stderr.write {
+    written = Stderr.write(bytes)
+    block_until_read()
+    written
+  }
 }
 
-fn start_unread(arguments: Str) -> HostProcess { start_command(arguments, program: "unread") }
-fn has_printed(process: HostProcess) -> Bool { not process.stdout().is_empty() }
+fn block_until_read() {
+  while not Pipes.is_read() { sim.block_core(1s) }
+}
+
+// Which of a command's outputs nobody reads.
+type Unread = stdout | both
+
+fn unread_main(unread: Str) -> u8 {
+  with Console = FullPipe {} {
+    if Unread.from_name(unread) is some(:stdout) { return pagetree.main() }
+    with Stderr = FullPipe {} { pagetree.main() }
+  }
+}
+
+fn start_unread(arguments: Str, unread: Unread = :stdout) -> HostProcess {
+  start_command(arguments, program: unread.name)
+}
+
+fn has_printed(process: HostProcess, unread: Unread = :stdout) -> Bool {
+  not process.stdout().is_empty() or (unread is :both and process.stderr().contains("recovery"))
+}
 
 // Runs a scene on a tree with two committed entries. A crash leaves uncommitted ones there too.
 fn with_tree(has_crashed: Bool, scene: fn()) {
-  scenarios.run(pagetree.main, autostart: false, other_programs: _ => main_with_full_pipe(), () => {
+  scenarios.run(pagetree.main, autostart: false, other_programs: unread_main, () => {
     expect run_command("init db --page-size 256") == CommandResult {}
     script = "ann begin; ann put a 1; ann put b 2; ann commit; bob begin; bob put a 3; bob put c 4"
     ending = if has_crashed { "flush; crash" } else { "bob abort" }
@@ -59,15 +83,18 @@ table Reading | arguments: Str | output: Str {
 
 type Readings = List<Reading> where 2 <= it.size <= 4
 
-test "no reader waits for another's output to be read" (drawn: Readings, has_crashed: Bool)
-    with scenarios {
+test "no reader waits for another's output to be read" (
+  drawn: Readings,
+  has_crashed: Bool,
+  unread: Unread,
+) with scenarios {
   // A recovery is allowed to wait for a `log`.
   readings = drawn.filter(reading => not (has_crashed and reading is :log))
   with_tree(has_crashed, () => {
     sim.set_max_delay(100ms)
     readers = simulate(only: [], () => {
-      started = tasks.map(readings, reading => start_unread(reading.arguments))
-      expect becomes_true(1m, () => started.all(reader => has_printed(reader)))
+      started = tasks.map(readings, reading => start_unread(reading.arguments, unread))
+      expect becomes_true(1m, () => started.all(reader => has_printed(reader, unread)))
       started
     })
 
