@@ -34,6 +34,7 @@ None.
   most to show after a crash.
 - `compact` starts no checkpoint, and nor does any other split or merge.
 - A reader of a tree that needs no recovery opens neither file for writing.
+- A reader prints its recovery's trace once the recovery has ended or failed, and not as it goes.
 - Recovery, and the end of a run, roll back open batches in order of their workers' names.
 - A commit that a crash or a disk error cuts off before it's acknowledged is kept whole or not at all.
 - A torn write is taken to harm only the bytes being written, and the disk is trusted to keep what

@@ -3,7 +3,7 @@ import cli
 import io
 import system
 import ./damage { Damage }
-import ./engine { Settings }
+import ./engine { Reader, Settings }
 import ./inspect
 import ./node { KeyRange }
 import ./page { Layout, PageSize }
@@ -64,26 +64,48 @@ table Exit       | code: u8 {
   crashed        | 4
 }
 
-type TraceOutput = hidden | stdout | stderr
+type TraceOutput = hidden | stdout
 
 TraceOutput is Trace {
   fn note(self, event: Event) {
     match self {
       :hidden => {}
       :stdout => Console.print("  {event.explanation()}")
-      :stderr => io.print_error("  {event.explanation()}")
     }
   }
 }
 
-// A command that prints data may have to recover first, and keeps that trace out of its output.
 fn trace_output(options: Options) -> TraceOutput {
   if options.quiet { return :hidden }
   match options.command {
     :init(_, _) => :hidden
     :run(_, _, _) | :recover(_, _) => :stdout
-    :scan(_, _) | :get(_, _) | :tree(_) | :check(_) | :log(_) => :stderr
+    :scan(_, _) | :get(_, _) | :tree(_) | :check(_) | :log(_) => :hidden  // See `open_reader`.
   }
+}
+
+type HeldTrace { text: Text = "" }
+
+HeldTrace is Trace {
+  fn note(edit self, event: Event) { @text.add("  {event.explanation()}\n") }
+}
+
+fn HeldTrace.print(take self) {
+  if @text.strip_suffix("\n") is some(lines) { io.print_error(lines) }
+}
+
+// A reader may have to recover first, and keeps that trace out of its output. Printing it may
+// block, so that's put off until the reader no longer has the tree to itself.
+fn open_reader(folder: cli.File, is_quiet: Bool) -> Reader {
+  if is_quiet { return engine.open_to_read(folder.path()) }
+  var held = HeldTrace {}
+  reader = with Trace = edit held { engine.open_to_read(folder.path()) } catch e {
+    held.print()
+    fail e
+  }
+
+  held.print()
+  reader
 }
 
 fn report(exit: Exit, message: Str) -> Exit {
@@ -108,7 +130,7 @@ fn run_scripts(folder: Path, files: [cli.FileOrDash], options: RunOptions) -> Ex
   if runner.run(edit store, steps) == 0 { :done } else { :refused }
 }
 
-fn execute(command: Command) -> Exit {
+fn execute(command: Command, is_quiet: Bool) -> Exit {
   match command {
     :init(folder, options) => {
       engine.create(folder.path(), Layout { page_size: options.page_size })
@@ -120,20 +142,20 @@ fn execute(command: Command) -> Exit {
       Console.print("nothing is left to recover")
     }
     :scan(folder, options) => {
-      var reader = engine.open_to_read(folder.path())
+      var reader = open_reader(folder, is_quiet)
       range = KeyRange { low: options.from else "", high: options.before }
       reader.scan(range, (key, value) => Console.print("{key} {value}"))
     }
     :get(folder, key) => {
-      var reader = engine.open_to_read(folder.path())
+      var reader = open_reader(folder, is_quiet)
       Console.print(reader.lookup(key) else return report(:refused, "there's no key {key}"))
     }
     :tree(folder) => {
-      var reader = engine.open_to_read(folder.path())
+      var reader = open_reader(folder, is_quiet)
       inspect.print_tree(edit reader)
     }
     :check(folder) => {
-      var reader = engine.open_to_read(folder.path())
+      var reader = open_reader(folder, is_quiet)
       inspect.print_summary(reader.survey((_, _) => {}))
     }
     :log(folder) => inspect.print_log(folder.path())
@@ -145,7 +167,7 @@ fn execute(command: Command) -> Exit {
 fn main() -> u8 {
   options = cli.read<Options>("pagetree") catch e { return cli.report(e) }
   with Trace = trace_output(options) {
-    exit = execute(options.command) catch e {
+    exit = execute(options.command, options.quiet) catch e {
       match e {
         script.Invalid(invalid) => report(:bad_input, invalid.message())
         io.Error(error) => report(:storage_failed, "{error}")

@@ -233,6 +233,17 @@ test "a page file with more pages than the log knows of is reported" with scenar
   })
 }
 
+test "a reader whose recovery fails still shows how far that got" with scenarios {
+  with_tree(() => {
+    fill_several_leaves()
+    _ = run_script("b begin; b put z UNCOMMITTED; checkpoint; crash")
+    write_file("db/pages", stored("pages")[..256] + List.filled(stored("pages").size - 256, u8(0)))
+    scan = run_command("scan db")
+    expect scan.exit_code == 3 and scan.stdout == ""
+    expect scan.stderr.contains("roll back b: 1 change to undo\npagetree: page ")
+  })
+}
+
 test "another tree's page file is reported, even after the same number of records" with scenarios {
   with_tree(() => {
     _ = run_command("init other --page-size 256")
