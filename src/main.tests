@@ -378,3 +378,12 @@ test "two commands at once act as if one ran after the other" (
     check_concurrent(first.arguments, second.arguments, reads: ["scan db"])
   })
 }
+
+test "a scan and a run that find a crash act as if one ran after the other" with scenarios {
+  with_tree(() => {
+    _ = run_script("di begin; di put r20 Uncommitted; flush; crash")
+    (scan, run) = (Concurrent.scan.arguments, Concurrent.intake.arguments)
+    (first, second) = each((scan, run), (run, scan))
+    check_concurrent(first, second, reads: ["scan db"])
+  })
+}

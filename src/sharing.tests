@@ -3,7 +3,8 @@ import sim
 import tasks
 import unix { Stderr }
 import server/scenarios {
-  CommandResult, HostProcess, becomes_true, run_command, start_command, wait,
+  CommandResult, HostProcess, becomes_true, main_host, read_file_bytes, run_command, start_command,
+  wait, write_file,
 }
 import ./main as pagetree
 
@@ -129,5 +130,128 @@ test "a recovery waits for a log that's still printing, and says so as a run wou
     Pipes.start_reading()
     expect reader.wait_for_exit(1s) == 0 and reader.stdout() == "1\n"
     expect other_log.stdout() == log.stdout()
+  })
+}
+
+table Writing | arguments: Str  | exit_code: Int {
+  init        | "init db"       | 3
+  run         | "run db script" | 0
+  recover     | "recover db"    | 0
+}
+
+fn tree_files() -> (List<u8>?, List<u8>?) {
+  (read_file_bytes("db/log"), read_file_bytes("db/pages"))
+}
+
+test "a writer waits for a reader, and holds up no new reader meanwhile" with scenarios {
+  with_tree(has_crashed: false, () => {
+    (reading, writing) = (each(Reading.all), each(Writing.all))
+    write_file("script", "cy begin\ncy put a 5\ncy commit")
+    before = tree_files()
+    reader = start_unread(reading.arguments)
+    expect becomes_true(1s, () => has_printed(reader))
+    writer = start_command(writing.arguments)
+    wait(2s)
+    for later in Reading.all {
+      expect run_command(later.arguments) == CommandResult { stdout: later.output }
+    }
+
+    expect writer.exit_code() is none and tree_files() == before
+    Pipes.start_reading()
+    expect writer.wait_for_exit(5s) == writing.exit_code
+    expect reader.stdout() == reading.output
+  })
+}
+
+test "every reader waits for a run or a recovery that has begun" with scenarios {
+  with_tree(has_crashed: true, () => {
+    write_file("script", "cy begin\ncy put a 5\nflush\ncy get a\ncy abort")
+    writer = start_unread(each("run db script -q", "recover db"))
+    expect becomes_true(1s, () => has_printed(writer))
+    readers = Reading.all.map(reading => start_command(reading.arguments))
+    wait(2s)
+    expect readers.all(reader => reader.exit_code() is none and not has_printed(reader))
+
+    Pipes.start_reading()
+    for at, reading in Reading.all {
+      expect readers[at].wait_for_exit(5s) == 0 and readers[at].stderr() == ""
+      if reading is not :log { expect readers[at].stdout() == reading.output }
+    }
+  })
+}
+
+test "a reader that's waiting to recover goes on once another command has" with scenarios {
+  with_tree(has_crashed: true, () => {
+    sim.set_max_delay(100ms)
+    simulate(only: [], () => {
+      (_, readers) = tasks.all(
+        () => start_command("recover db"),
+        () => tasks.map_index(2, _ => start_unread("scan db")),
+      )
+
+      expect becomes_true(1m, () => readers.all(reader => has_printed(reader)))
+    })
+
+    Pipes.start_reading()
+  })
+}
+
+test "a run holds up no reader while it waits for its script" with scenarios {
+  with_tree(has_crashed: false, () => {
+    run = start_command("run db -")
+    wait(1s)
+    expect run_command("get db a") == CommandResult { stdout: "1\n" }
+    run.close_input()
+    expect run.wait_for_exit(1s) == 0
+  })
+}
+
+test "a reader of a tree that needs no recovery changes nothing on the disk" with scenarios {
+  with_tree(has_crashed: false, () => {
+    before = main_host().edit_disk(disk => disk.changes_tried)
+    for reading in Reading.all {
+      expect run_command(reading.arguments) == CommandResult { stdout: reading.output }
+    }
+
+    expect main_host().edit_disk(disk => disk.changes_tried) == before
+  })
+}
+
+// The keys lie on several leaves.
+const spread_keys = "a b g m t z"
+
+fn value_of(round: Int) -> Text { "{round}".repeat(70) }
+
+// Commits the round's value for every key, and then writes other values that it doesn't commit.
+fn run_round(round: Int, crashes: Bool) {
+  keys = spread_keys.words().list()
+  committed = keys.map(key => "ann put {key} {value_of(round)}\n").join("")
+  abandoned = keys.map(key => "bob put {key} abandoned\n").join("")
+  ending = if crashes { "crash" } else { "bob abort" }
+  script = "ann begin\n{committed}ann commit\nbob begin\n{abandoned}flush\n{ending}"
+  expect run_command("run db - --cache-pages 2", input: script).exit_code
+    == if crashes { 4 } else { 0 }
+}
+
+fn scanned_round() -> Int {
+  scan = run_command("scan db -q")
+  round = scan.stdout.slice(2, 3)?.to_int() else panic("the scan printed no entry: {scan}")
+  entries = spread_keys.words().map(key => "{key} {value_of(round)}\n").join("")
+  expect scan == CommandResult { stdout: entries }
+  round
+}
+
+test "scans among runs and crashes each show one moment's committed entries" (crashes: [Bool; 3])
+    with scenarios {
+  with_tree(has_crashed: false, () => {
+    run_round(0, crashes[0])
+    simulate(only: [], () => {
+      _ = tasks.all(
+        () => for round in 1..3 { run_round(round, crashes[round]) },
+        () => tasks.map_index(3, _ => { expect scanned_round() <= scanned_round() }),
+      )
+    })
+
+    expect scanned_round() == 2
   })
 }

@@ -24,7 +24,22 @@ look_up_each
 crash
 look_up_each
 
+# Three scans start together on a crashed tree, and one program reads them side by side.
+crash
+mkfifo a b c
+for pipe in a b c; do timeout 20 "$PROGRAM" scan db > $pipe 2> $pipe.trace & done
+paste a b c > found
+wait
+paste reports reports reports | cmp - found
+test "$(cat ./*.trace | grep -c 'recovery: done')" = 1
+
 # A scan's trace shares its pipe, as with `2>&1 | less`, and only the first line is read.
 crash
 "$PROGRAM" scan db 2>&1 | { read -r _; timeout 20 "$PROGRAM" get db r000000 > found; }
 head -n 1 values | cmp - found
+
+# A run reads all of its script before it waits for the scan that's making it.
+{ echo cy begin; "$PROGRAM" scan db | sed 's/.*/cy put & seen/'; echo cy commit; } |
+  timeout 20 "$PROGRAM" run db - > out
+"$PROGRAM" scan db > found
+sed 's/$/ seen/' reports | cmp - found
