@@ -160,6 +160,10 @@ Proved:
 - **A page that's newer than the log** stops the tree from opening, unless the page isn't whole, or
   the file's mark says that none has been written since a checkpoint that the log reaches. That the
   mark and the pages' record numbers are kept true is only tested.
+- **Opening the tree.** `scan`, `get`, `tree` and `check` open it after taking a shared lock, and
+  only with a log that has nothing to redo or undo. Opening changes no file, except by a recovery
+  that they've found to be needed. They take an exclusive lock before that, as `run` and `recover`
+  do before they open the tree, but never ask to wait as long as a second for it at a time.
 
 Only tested:
 - That those steps add up: the whole tree stays sound, a rollback leaves the entries as if its batch
@@ -168,6 +172,9 @@ Only tested:
   crashes, torn writes, failed syncs, crashes during recovery, losses of the log's end and wrong
   page files. It uses pages of 256 to 65,536 bytes, and keys outside ASCII.
 - That the cache, the page file and the log give back what was put in them.
+- That the locks are on the tree's folder and are held for long enough, that a reader writes nothing
+  once the tree is open, and who waits for whom. src/sharing.tests runs readers whose output is
+  blocked among runs and crashes, in many orders, and test/pipes.sh runs them in real pipes.
 - When pages merge, when the log starts over, and the order and the ends of a scan.
 - The files' format, the scripts, the trace and the commands. src/main.tests runs those under
   simulated kills and power cuts. The scripts in test/ kill the real program, and give it 400,000
@@ -176,6 +183,6 @@ Only tested:
 ## The code
 
 Start with src/engine.stet, which has batches, rollback and recovery, and src/undo.stet, which has
-the rule for the original page. Below those are tree.stet (the search, splits and merges), links.stet
-(a branch's children), pager.stet (the cache), page_file.stet and wal.stet (the log). record.stet
-lists all that can be logged.
+the rule for the original page. src/reader.stet has how readers share the tree. Below those are
+tree.stet (the search, splits and merges), links.stet (a branch's children), pager.stet (the cache),
+page_file.stet and wal.stet (the log). record.stet lists all that can be logged.

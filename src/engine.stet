@@ -6,6 +6,7 @@ import io
 import ./batches { Batch, Batches, Change }
 import ./node { KeyRange }
 import ./page { Layout, Page }
+import ./page_file { PageFile }
 import ./pager { CachePages, Pager, RecordCount }
 import ./record { Record, Write }
 import ./survey { Position, Summary }
@@ -47,10 +48,16 @@ pub fn create(folder: Path, layout: Layout) {
 
 // Waits until no other Engine or Reader has the folder open, and recovers if that's needed.
 pub fn open(folder: Path, settings: Settings = Settings {}) -> Engine {
+  claim if succeeds { result.batches.open.is_empty() }
+  claim before open_locked(_, _, _) { took_exclusive_lock() }
+
   open_locked(folder, io.lock("{folder}/"), settings)
 }
 
-// Takes the folder's exclusive lock.
+// Whether the latest lock that was asked for is an exclusive one, and was granted.
+spec fn took_exclusive_lock() -> Bool { last io.lock(_, _, is_shared) returned _ and not is_shared }
+
+// The caller hands over the folder's exclusive lock.
 fn open_locked(folder: Path, take lock: io.Lock, settings: Settings) -> Engine {
   claim if succeeds { result.batches.open.is_empty() }
 

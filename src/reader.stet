@@ -8,6 +8,16 @@ pub type Reader { engine: Engine }
 
 // Waits until no Engine has the folder open, and recovers if the last one didn't finish.
 pub fn open_to_read(folder: Path) -> Reader {
+  claim if succeeds { read_if_clean returned some(_) }
+
+  // It changes the files only by a recovery that it has found to be needed, under the exclusive
+  // lock.
+  claim never uses files except [files.read, io.lock, open_locked]
+  claim before open_locked(_, _, _) { read_if_clean returned none and took_exclusive_lock() }
+
+  // Only a writer can keep it waiting long for a lock, since other readers hold the shared one.
+  claim before io.lock(_, wait, is_shared) { is_shared or wait < 1s }
+
   var waited = 0s
   loop {
     if read_if_clean(folder) is some(reader) { return reader }
@@ -27,6 +37,18 @@ pub fn open_to_read(folder: Path) -> Reader {
 
 // Returns none if the tree needs recovery.
 fn read_if_clean(folder: Path) -> Reader? {
+  // The log has nothing to redo or undo, and the page file goes with it.
+  claim if succeeds and result is not none {
+    any wal.open(_, _) returned (_, found) {
+      found.records.is_empty()
+        and found.checkpoint.batches.open.is_empty()
+        and any PageFile.check_against(_, history) returned _ { identical(history, found) }
+    }
+  }
+
+  claim before io.lock(_, _, is_shared) { is_shared }
+  claim before pager.open_if_clean(_, _) { io.lock returned _ }
+
   lock = io.lock("{folder}/", shared: true)
   pages = try pager.open_if_clean(folder, default_cache_pages)
   Reader { engine: Engine { pager: pages, batches: Batches.new(), lock } }
