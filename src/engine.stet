@@ -48,7 +48,7 @@ pub fn create(folder: Path, layout: Layout) {
 
 // Waits until no other Engine or Reader has the folder open, and recovers if that's needed.
 pub fn open(folder: Path, settings: Settings = Settings {}) -> Engine {
-  claim if succeeds { result.batches.open.is_empty() }
+  claim if succeeds { result.batches.open.is_empty() and open_locked returned _ }
   claim before open_locked(_, _, _) { took_exclusive_lock() }
 
   open_locked(folder, io.lock("{folder}/"), settings)

@@ -10,12 +10,11 @@ pub type Reader { engine: Engine }
 pub fn open_to_read(folder: Path) -> Reader {
   claim if succeeds { read_if_clean returned some(_) }
 
-  // It changes the files only by a recovery that it has found to be needed, under the exclusive
-  // lock.
+  // It changes the files only by a recovery that it has found a need for, under the exclusive lock.
   claim never uses files except [files.read, io.lock, open_locked]
   claim before open_locked(_, _, _) { read_if_clean returned none and took_exclusive_lock() }
 
-  // Only a writer can keep it waiting long for a lock, since other readers hold the shared one.
+  // It never waits long for a lock that another reader could be keeping from it.
   claim before io.lock(_, wait, is_shared) { is_shared or wait < 1s }
 
   var waited = 0s
