@@ -237,7 +237,10 @@ fn scanned_round() -> Int {
   scan = run_command("scan db -q")
   round = scan.stdout.slice(2, 3)?.to_int() else panic("the scan printed no entry: {scan}")
   entries = spread_keys.words().map(key => "{key} {value_of(round)}\n").join("")
-  expect scan == CommandResult { stdout: entries }
+  expect scan.exit_code == 0 and scan.stdout == entries
+
+  // The simulation can slow the runs enough that a scan says that it's waiting.
+  expect scan.stderr.lines().all(line => line.starts_with("waiting for the lock on db/"))
   round
 }
 
