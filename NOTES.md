@@ -14,14 +14,26 @@ None.
 8. While one command changes the tree's files, no other reads or changes them.
 9. A reader whose standard output is waiting to be read never holds up another reader. The one
    exception is that a recovery waits for a `log` that's still printing.
+10. With `--wait`, every run ends. Short of a crash or a failure, no step is refused for a held key
+    or left untaken, and each worker's steps run in its own order.
+11. An attempt that gave way leaves none of its changes behind, even after a crash, and its batch
+    commits at most once.
+12. The tree holds the committed batches' changes, as if they'd been made one batch at a time, in the
+    order of their commits.
 
 ## Other rules
 - Keys are ordered by their bytes. A key is one word, and a value is the rest of its line, trimmed.
   A value may be empty. Scripts are UTF-8, with no NUL bytes. A space, a tab, a carriage return or a
   form feed ends a word.
 - A key can take a sixteenth of a page. A key and its value can take 7/16 of a page, less 38 bytes.
-- A step on a key that another batch holds is refused, and doesn't wait. So a script runs in exactly
+- Without `--wait`, a step on a key that another batch holds is refused. So a script runs in exactly
   the order in which it's written.
+- With `--wait`, that step and its worker's later ones are set aside until nobody holds the key. Ready
+  workers go on before the scripts' next step, even a `crash`, in the order in which their waits began.
+- A worker whose wait would close a circle gives way. Its batch is rolled back, and tried again from
+  its `begin` once the holder's batch has committed, aborted or been rolled back as left open.
+- A `put` or a `delete` with no open batch, or a `put` that's too large, is refused without waiting.
+- A refusal in an attempt that gave way still makes the run exit with 1, even if the step then works.
 - A worker's `get` needs no open batch, and doesn't hold the key. Deleting a missing key is refused.
 - A batch can still commit after one of its steps was refused. The run then exits with 1.
 - A page that a delete or a shorter value leaves under a quarter full merges with a neighbor that has
@@ -35,7 +47,8 @@ None.
 - `compact` starts no checkpoint, and nor does any other split or merge.
 - A reader of a tree that needs no recovery opens neither file for writing.
 - A reader prints its recovery's trace once the recovery has ended or failed, and not as it goes.
-- Recovery, and the end of a run, roll back open batches in order of their workers' names.
+- Recovery, and the end of a run, roll back open batches in order of their workers' names. A run
+  passes over workers that are waiting, and lets the ready ones go on after each rollback.
 - A commit that a crash or a disk error cuts off before it's acknowledged is kept whole or not at all.
 - A torn write is taken to harm only the bytes being written, and the disk is trusted to keep what
   it has synced. So damage to the log's end after a crash passes for a torn write and can drop
