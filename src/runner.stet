@@ -1,7 +1,7 @@
 // Takes a script's steps, and prints what each worker is told.
 import ./engine { Engine, Refusal }
 import ./pager { Crashed }
-import ./script { Request, Step }
+import ./script { Directive, Request, Step }
 
 // Returns the number of steps that were refused. Batches that are left open are rolled back.
 pub fn run(edit engine: Engine, steps: [Step]) -> Int {
@@ -9,26 +9,33 @@ pub fn run(edit engine: Engine, steps: [Step]) -> Int {
   for step in steps {
     match step {
       :request(worker, request) => serve(edit engine, worker, request) catch Refusal(refusal) {
-        Console.print("{worker} can't {summary(request)}: {reason(refusal)}")
+        report_refusal(worker, request, refusal)
         refused += 1
       }
-      :directive(:flush) => engine.flush()
-      :directive(:checkpoint) => engine.checkpoint()
-      :directive(:compact) => engine.compact()
-      :directive(:crash) => fail Crashed {}
+      :directive(directive) => obey(edit engine, directive)
     }
   }
 
-  for worker in engine.active_workers() {
-    engine.roll_back(worker)
-    Console.print("{worker} rolled back, since the batch was left open")
-  }
-
+  for worker in engine.active_workers() { roll_back_left_open(edit engine, worker) }
   engine.checkpoint()
   refused
 }
 
-fn serve(edit engine: Engine, worker: Str, request: Request) {
+pub fn obey(edit engine: Engine, directive: Directive) {
+  match directive {
+    :flush => engine.flush()
+    :checkpoint => engine.checkpoint()
+    :compact => engine.compact()
+    :crash => fail Crashed {}
+  }
+}
+
+pub fn roll_back_left_open(edit engine: Engine, worker: Str) {
+  engine.roll_back(worker)
+  Console.print("{worker} rolled back, since the batch was left open")
+}
+
+pub fn serve(edit engine: Engine, worker: Str, request: Request) {
   claim before acknowledge_commit(who) { Engine.commit(_, who) returned _ }
 
   match request {
@@ -53,6 +60,10 @@ fn serve(edit engine: Engine, worker: Str, request: Request) {
 fn acknowledge_commit(worker: Str) {
   Console.print("{worker} committed")
   _ = Stdout.flush()  // Otherwise a kill could hide many commits that were made.
+}
+
+pub fn report_refusal(worker: Str, request: Request, refusal: Refusal) {
+  Console.print("{worker} can't {summary(request)}: {reason(refusal)}")
 }
 
 fn summary(request: Request) -> Text {
