@@ -35,7 +35,7 @@ pub type Refusal =
 
 pub type Engine {
   pager: Pager,
-  batches: Batches,
+  pub readonly batches: Batches,
   checkpoint_bytes: Size = default_checkpoint_bytes,
   lock: io.Lock,
 }

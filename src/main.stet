@@ -9,6 +9,7 @@ import ./node { KeyRange }
 import ./page { Layout, PageSize }
 import ./pager { CachePages, Crashed, RecordCount }
 import ./runner
+import ./scheduler
 import ./script { Script }
 import ./trace { Event, Trace }
 
@@ -36,6 +37,7 @@ data InitOptions {
 }
 
 data RunOptions {
+  wait: Bool,  // wait for a key that another batch holds, instead of refusing the step
   seed: Int?,  // shuffle the scripts' turns, in an order that this number repeats
   cache_pages: CachePages = engine.default_cache_pages,  // the pages to keep in memory
   crash_after: RecordCount?,  // crash once this many records are logged
@@ -127,7 +129,13 @@ fn run_scripts(folder: Path, files: [cli.FileOrDash], options: RunOptions) -> Ex
   steps = script.schedule(scripts, options.seed)
   settings = Settings { cache_pages: options.cache_pages, crash_after: options.crash_after }
   var store = engine.open(folder, settings)
-  if runner.run(edit store, steps) == 0 { :done } else { :refused }
+  refused = if options.wait {
+    scheduler.run(edit store, steps)
+  } else {
+    runner.run(edit store, steps)
+  }
+
+  if refused == 0 { :done } else { :refused }
 }
 
 fn execute(command: Command, is_quiet: Bool) -> Exit {

@@ -9,6 +9,13 @@ pub type Request =
   | commit
   | abort
 
+pub fn Request.key(self) -> Str? {
+  match self {
+    :put(key, _) | :delete(key) | :get(key) => key
+    :begin | :commit | :abort => none
+  }
+}
+
 // A step for the engine itself, which belongs to no worker.
 pub type Directive = flush | checkpoint | compact | crash
 

@@ -1,0 +1,80 @@
+// Runs steps for `run --wait`, where a worker waits for a held key instead of being refused.
+import sorted { SortedSet }
+import ./backlog { Backlog }
+import ./engine { Engine, Refusal }
+import ./runner
+import ./script { Request, Step }
+import ./waits { Wait, Waits }
+
+type Scheduler {
+  backlogs: Map<Text, Backlog> = Map(),
+  waits: Waits = Waits.new(),
+  refused: Int = 0,
+}
+
+// Returns the number of refusals. Batches that are left open are rolled back.
+pub fn run(edit engine: Engine, steps: [Step]) -> Int {
+  var scheduler = Scheduler {}
+  for step in steps {
+    match step {
+      :request(worker, request) => {
+        scheduler.backlogs.get_or_insert(worker, Backlog.new()).add(request)
+        scheduler.take_steps(edit engine, worker)
+        while scheduler.resume_next(edit engine) is not none {}
+      }
+      :directive(directive) => runner.obey(edit engine, directive)
+    }
+  }
+
+  scheduler.finish(edit engine)
+  engine.checkpoint()
+  scheduler.refused
+}
+
+// Takes the worker's steps until none is left, or it has to wait.
+fn Scheduler.take_steps(edit self, edit engine: Engine, worker: Str) {
+  while not @waits.is_waiting(worker) and @backlogs[worker].next() is some(request) {
+    @try_step(edit engine, worker, request)
+  }
+}
+
+fn Scheduler.try_step(edit self, edit engine: Engine, worker: Str, request: Request) {
+  runner.serve(edit engine, worker, request) catch Refusal(refusal) {
+    if refusal is :held_by(holder)
+        and not @waits.would_close_circle(engine.batches, worker, holder) {
+      key = request.key() else panic("only a step on a key can find it held")
+      Console.print("{worker} waits for {key}: {holder} holds the key")
+      @waits.add(Wait { worker, key })
+      return
+    }
+
+    runner.report_refusal(worker, request, refusal)
+    @refused += 1
+  }
+
+  @backlogs[worker].advance()
+  if request is :commit | :abort { @waits.free_keys(worker) }
+}
+
+// Lets the first ready worker go on, and returns it.
+fn Scheduler.resume_next(edit self, edit engine: Engine) -> Text? {
+  wait = try @waits.pop_ready(engine.batches)
+  Console.print("{wait.worker} goes on")
+  @take_steps(edit engine, wait.worker)
+  wait.worker
+}
+
+// Rolls back the batches that are left open, and lets others go on after each.
+fn Scheduler.finish(edit self, edit engine: Engine) {
+  var left_open =
+    SortedSet.of(engine.active_workers().filter(worker => not @waits.is_waiting(worker)))
+  while left_open.pop_first() is some(worker) {
+    runner.roll_back_left_open(edit engine, worker)
+    @waits.free_keys(worker)
+    while @resume_next(edit engine) is some(resumed) {
+      if engine.batches.open.has(resumed) and not @waits.is_waiting(resumed) {
+        _ = left_open.add(resumed)
+      }
+    }
+  }
+}

@@ -1,0 +1,77 @@
+// Who waits for what in a `run --wait`, and who goes on next.
+import sorted { SortedSet }
+import ./batches { Batches }
+
+// Waits are numbered in the order in which they began.
+type Number = Size
+
+pub data Wait { worker: Text, key: Text }
+
+// Only the first in a key's line can be the next to go on. That wait is either a candidate or
+// blocked, so a key that comes free costs the same however many wait for it.
+pub type Waits {
+  by_number: Map<Number, Wait> = Map(),
+  numbers: Map<Text, Number> = Map(),               // by worker
+  lines: Map<Text, Deque<Number>> = Map(),          // by key
+  candidates: SortedSet<Number> = SortedSet.new(),  // the waits that may be over
+  blocked: Map<Text, List<Number>> = Map(),         // by the worker that holds their keys
+  next_number: Number = 0,
+}
+
+pub fn Waits.new() -> Waits { Waits {} }
+
+pub fn Waits.is_waiting(self, worker: Str) -> Bool { @numbers.has(worker) }
+
+pub fn Waits.add(edit self, take wait: Wait) {
+  require not @is_waiting(wait.worker)
+
+  number = @next_number
+  @next_number += 1
+  edit line = @lines.get_or_insert(wait.key, Deque())
+  if line.is_empty() { _ = @candidates.add(number) }
+  line.push_back(number)
+  @numbers[wait.worker] = number
+  @by_number[number] = wait
+}
+
+// Call this whenever a batch has ended.
+pub fn Waits.free_keys(edit self, holder: Str) {
+  for number in @blocked.swap_remove(holder) else [] { _ = @candidates.add(number) }
+}
+
+// Ends and returns the earliest wait whose worker is ready.
+pub fn Waits.pop_ready(edit self, batches: Batches) -> Wait? {
+  while @candidates.pop_first() is some(number) {
+    holder = @by_number[number].key_holder(batches) else return @remove(number)
+    @blocked.get_or_insert(holder, []).push(number)
+  }
+
+  none
+}
+
+fn Waits.remove(edit self, number: Number) -> Wait {
+  wait = @by_number.swap_remove(number) else panic("a candidate is still waiting")
+  @numbers.swap_remove(wait.worker)
+  edit line = @lines[wait.key]
+  line.pop_front()
+  if line.first() is some(next) { _ = @candidates.add(next) } else { @lines.swap_remove(wait.key) }
+  wait
+}
+
+fn Wait.key_holder(self, batches: Batches) -> Str? {
+  from batches
+
+  batches.rival(@worker, @key)
+}
+
+// Whether the holder waits for a key that the asker holds, directly or through other workers.
+pub fn Waits.would_close_circle(self, batches: Batches, asker: Str, holder: Str) -> Bool {
+  var number = @numbers.get(holder) else return false
+  while @next_in_chain(batches, number) is some(next) { number = next }
+  @by_number[number].key_holder(batches) == asker
+}
+
+// Returns the wait of the worker that holds this wait's key.
+fn Waits.next_in_chain(self, batches: Batches, number: Number) -> Number? {
+  @numbers.get(try @by_number[number].key_holder(batches))
+}
