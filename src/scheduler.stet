@@ -40,11 +40,9 @@ fn Scheduler.take_steps(edit self, edit engine: Engine, worker: Str) {
 
 fn Scheduler.try_step(edit self, edit engine: Engine, worker: Str, request: Request) {
   runner.serve(edit engine, worker, request) catch Refusal(refusal) {
-    if refusal is :held_by(holder)
-        and not @waits.would_close_circle(engine.batches, worker, holder) {
+    if refusal is :held_by(holder) {
       key = request.key() else panic("only a step on a key can find it held")
-      Console.print("{worker} waits for {key}: {holder} holds the key")
-      @waits.add(Wait { worker, key })
+      @wait_or_give_way(edit engine, worker, key, holder)
       return
     }
 
@@ -53,13 +51,30 @@ fn Scheduler.try_step(edit self, edit engine: Engine, worker: Str, request: Requ
   }
 
   @backlogs[worker].advance()
-  if request is :commit | :abort { @waits.free_keys(worker) }
+  if request is :commit | :abort { @waits.end_batch(worker) }
+}
+
+fn Scheduler.wait_or_give_way(edit self, edit engine: Engine, worker: Str, key: Str, holder: Str) {
+  if @waits.would_close_circle(engine.batches, worker, holder) {
+    engine.roll_back(worker)
+    Console.print("{worker} rolled back, to give way to {holder} on {key}")
+    @backlogs[worker].rewind()
+    @waits.free_keys(worker)
+    @waits.add(Wait { worker, awaited: :batch(holder) })
+  } else {
+    Console.print("{worker} waits for {key}: {holder} holds the key")
+    @waits.add(Wait { worker, awaited: :key(key) })
+  }
 }
 
 // Lets the first ready worker go on, and returns it.
 fn Scheduler.resume_next(edit self, edit engine: Engine) -> Text? {
   wait = try @waits.pop_ready(engine.batches)
-  Console.print("{wait.worker} goes on")
+  match wait.awaited {
+    :key(_) => Console.print("{wait.worker} goes on")
+    :batch(_) => Console.print("{wait.worker} tries again")
+  }
+
   @take_steps(edit engine, wait.worker)
   wait.worker
 }
@@ -70,7 +85,7 @@ fn Scheduler.finish(edit self, edit engine: Engine) {
     SortedSet.of(engine.active_workers().filter(worker => not @waits.is_waiting(worker)))
   while left_open.pop_first() is some(worker) {
     runner.roll_back_left_open(edit engine, worker)
-    @waits.free_keys(worker)
+    @waits.end_batch(worker)
     while @resume_next(edit engine) is some(resumed) {
       if engine.batches.open.has(resumed) and not @waits.is_waiting(resumed) {
         _ = left_open.add(resumed)

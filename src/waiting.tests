@@ -1,6 +1,8 @@
 // `run --wait`. These tests run the real main on a simulated machine.
-import server/scenarios { CommandResult, run_command }
+import server/scenarios { CommandResult, run_command, write_file }
 import ./main as pagetree
+
+const give_way: [u8] = embed "../examples/give-way.txt"
 
 fn with_tree(scene: fn()) {
   scenarios.run(pagetree.main, autostart: false, () => {
@@ -101,4 +103,146 @@ test "a step that's refused for another reason doesn't wait" with scenarios {
     ann rolled back, since the batch was left open
     """
   with_tree(() => { expect run_script(script) == printed(expected, exit_code: 1) })
+}
+
+test "the worker that would close a circle gives way, and tries again" with scenarios {
+  expected = """
+      split page 1: keys from r20 move to page 2 (finished action, record 10)
+    bob waits for r10: ann holds the key
+      roll back ann: 2 changes to undo
+      undo ann r50: original page 1 now covers [..r20), so search from the root
+      undo ann r50: removed from page 2, found by search
+      undo ann r10: removed from its original page 1, where the key still belongs and the change fits
+    ann rolled back, to give way to bob on r30
+    bob goes on
+    bob committed
+    ann tries again
+    ann committed
+    """
+  entries = """
+    r10 Broken lamp on the corner of Mill Lane
+    r20 Flooded underpass by the station
+    r30 Paving relaid
+    r50 Fallen tree across the cycle path
+    """
+  with_tree(() => {
+    expect run_command("run db - --wait", input: give_way) == printed(expected)
+    expect run_command("scan db") == printed(entries)
+  })
+}
+
+test "a circle can go through several scripts" with scenarios {
+  expected = """
+    ann waits for r71: bob holds the key
+    bob waits for r72: cy holds the key
+    cy rolled back, to give way to ann on r70
+    bob goes on
+    bob committed
+    ann goes on
+    ann committed
+    cy tries again
+    cy reads r71: A
+    cy committed
+    """
+  with_tree(() => {
+    write_file("a", "ann begin\nann put r70 A\nann put r71 A\nann commit\n")
+    write_file("b", "bob begin\nbob put r71 B\nbob put r72 B\nbob commit\n")
+    write_file("c", "cy begin\ncy put r72 C\ncy put r70 C\ncy get r71\ncy commit\n")
+    expect run_command("run db a b c --wait -q") == printed(expected)
+    expect run_command("scan db") == printed("r70 C\nr71 A\nr72 C")
+  })
+}
+
+test "a crash loses what's set aside, and the attempt that gave way" with scenarios {
+  script = """
+    ann begin; bob begin; ann put r90 First; bob put r91 Second; bob get r10
+    ann put r91 Third; bob delete r90; bob commit
+    cy begin; cy put r92 Kept; cy commit
+    flush; crash; ann commit
+    """
+  expected = """
+    bob reads r10: Lamp replaced
+    ann waits for r91: bob holds the key
+    bob rolled back, to give way to ann on r90
+    ann goes on
+    cy committed
+    """
+  with_tree(() => {
+    _ = run_script("bob begin; bob put r10 Lamp replaced; bob commit")
+    expect run_script(script) == CommandResult {
+      ..printed(expected, exit_code: 4),
+      stderr: "pagetree: crashed, as asked\n",
+    }
+
+    expect run_command("scan db -q") == printed("r10 Lamp replaced\nr92 Kept")
+  })
+}
+
+test "a batch that's tried again repeats its reads" with scenarios {
+  script = """
+    ann begin; bob begin; ann put r90 First; bob put r91 Second; bob get r92
+    ann put r91 Third; bob delete r90
+    ann commit; bob get r90; bob commit
+    """
+  expected = """
+    bob reads r92: Kept
+    ann waits for r91: bob holds the key
+    bob rolled back, to give way to ann on r90
+    ann goes on
+    ann committed
+    bob tries again
+    bob reads r92: Kept
+    bob finds no r90
+    bob committed
+    """
+  with_tree(() => {
+    _ = run_script("cy begin; cy put r92 Kept; cy commit")
+    expect run_script(script) == printed(expected)
+  })
+}
+
+test "only the open batch is tried again, with the steps that were refused" with scenarios {
+  script = """
+    ann begin; ann put z 1; ann commit; ann get z
+    ann begin; ann put a 1; ann begin; ann delete b
+    bob begin; bob put b 2; bob put a 2; bob commit
+    ann get b; ann commit
+    """
+  expected = """
+    ann committed
+    ann reads z: 1
+    ann can't begin: a batch is already open
+    ann can't delete b: there's no such key
+    bob waits for a: ann holds the key
+    ann rolled back, to give way to bob on b
+    bob goes on
+    bob committed
+    ann tries again
+    ann can't begin: a batch is already open
+    ann finds no b
+    ann committed
+    """
+  with_tree(() => { expect run_script(script) == printed(expected, exit_code: 1) })
+}
+
+test "a holder that gives way in its turn hasn't ended its batch" with scenarios {
+  script = """
+    ann begin; ann put a 1; bob begin; bob put b 2; cy begin; cy put c 3
+    bob put a 2; ann put b 1; ann commit
+    cy put b 3; bob put c 2
+    """
+  expected = """
+    bob waits for a: ann holds the key
+    ann rolled back, to give way to bob on b
+    bob goes on
+    cy waits for b: bob holds the key
+    bob rolled back, to give way to cy on c
+    cy goes on
+    cy rolled back, since the batch was left open
+    bob tries again
+    bob rolled back, since the batch was left open
+    ann tries again
+    ann committed
+    """
+  with_tree(() => { expect run_script(script) == printed(expected) })
 }

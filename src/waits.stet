@@ -5,7 +5,10 @@ import ./batches { Batches }
 // Waits are numbered in the order in which they began.
 type Number = Size
 
-pub data Wait { worker: Text, key: Text }
+// A worker that has given way waits for the end of another's batch, and holds no key meanwhile.
+pub type Awaited = key(Text) | batch(of: Text)
+
+pub data Wait { worker: Text, awaited: Awaited }
 
 // Only the first in a key's line can be the next to go on. That wait is either a candidate or
 // blocked, so a key that comes free costs the same however many wait for it.
@@ -15,6 +18,7 @@ pub type Waits {
   lines: Map<Text, Deque<Number>> = Map(),          // by key
   candidates: SortedSet<Number> = SortedSet.new(),  // the waits that may be over
   blocked: Map<Text, List<Number>> = Map(),         // by the worker that holds their keys
+  giving_way: Map<Text, List<Number>> = Map(),      // by the worker whose batch they wait for
   next_number: Number = 0,
 }
 
@@ -27,14 +31,26 @@ pub fn Waits.add(edit self, take wait: Wait) {
 
   number = @next_number
   @next_number += 1
-  edit line = @lines.get_or_insert(wait.key, Deque())
-  if line.is_empty() { _ = @candidates.add(number) }
-  line.push_back(number)
+  match wait.awaited {
+    :key(key) => {
+      edit line = @lines.get_or_insert(key, Deque())
+      if line.is_empty() { _ = @candidates.add(number) }
+      line.push_back(number)
+    }
+    :batch(holder) => @giving_way.get_or_insert(holder, []).push(number)
+  }
+
   @numbers[wait.worker] = number
   @by_number[number] = wait
 }
 
-// Call this whenever a batch has ended.
+// Call this when a batch has committed, aborted or been rolled back as left open.
+pub fn Waits.end_batch(edit self, holder: Str) {
+  @free_keys(holder)
+  for number in @giving_way.swap_remove(holder) else [] { _ = @candidates.add(number) }
+}
+
+// Call this when a batch has given way, which frees its keys but doesn't count as its end.
 pub fn Waits.free_keys(edit self, holder: Str) {
   for number in @blocked.swap_remove(holder) else [] { _ = @candidates.add(number) }
 }
@@ -52,16 +68,19 @@ pub fn Waits.pop_ready(edit self, batches: Batches) -> Wait? {
 fn Waits.remove(edit self, number: Number) -> Wait {
   wait = @by_number.swap_remove(number) else panic("a candidate is still waiting")
   @numbers.swap_remove(wait.worker)
-  edit line = @lines[wait.key]
-  line.pop_front()
-  if line.first() is some(next) { _ = @candidates.add(next) } else { @lines.swap_remove(wait.key) }
+  if wait.awaited is :key(key) {
+    edit line = @lines[key]
+    line.pop_front()
+    if line.first() is some(next) { _ = @candidates.add(next) } else { @lines.swap_remove(key) }
+  }
+
   wait
 }
 
 fn Wait.key_holder(self, batches: Batches) -> Str? {
   from batches
 
-  batches.rival(@worker, @key)
+  if @awaited is :key(key) { batches.rival(@worker, key) } else { none }
 }
 
 // Whether the holder waits for a key that the asker holds, directly or through other workers.
