@@ -246,3 +246,70 @@ test "a holder that gives way in its turn hasn't ended its batch" with scenarios
     """
   with_tree(() => { expect run_script(script) == printed(expected) })
 }
+
+const crew: List<Text> = ["ann", "bob", "cy", "di"]
+
+// Returns the streets that a batch updates, in an order that clashes with other batches'.
+fn streets_of(worker: Str, batch: Int) -> List<Text> {
+  [0, 1, 2].map(turn => "street{(worker[0] + batch + turn * worker.size) % 5}")
+}
+
+// Writes a script of six batches for each of the crew.
+fn write_crew_scripts() {
+  for worker in crew {
+    var text = ""
+    for batch in 0..6 {
+      text.add("{worker} begin\n{worker} put {worker}{batch} report\n")
+      for street in streets_of(worker, batch) {
+        text.add("{worker} put {street} {worker}{batch}\n")
+      }
+
+      text.add("{worker} commit\n")
+    }
+
+    write_file("{worker}", text)
+  }
+}
+
+// Returns what a scan would show if the crew's batches were made one at a time, in this order.
+fn scan_after(committers: [Text]) -> Text {
+  var entries = Map<Text, Text>()
+  for at, worker in committers {
+    batch = committers[..at].count(earlier => earlier == worker)
+    entries["{worker}{batch}"] = "report"
+    for street in streets_of(worker, batch) { entries[street] = "{worker}{batch}" }
+  }
+
+  entries.keys().sorted().map(key => "{key} {entries[key]}\n").join("")
+}
+
+fn committers_in(output: Str) -> List<Text> {
+  output.lines().filter_map(line => copy try line.strip_suffix(" committed"))
+}
+
+test "in any order of turns, each batch commits once and whole" (seed: Int) with scenarios {
+  with_tree(() => {
+    write_crew_scripts()
+    outcome = run_command("run db ann bob cy di --wait --seed {seed} --cache-pages 2")
+    committers = committers_in(outcome.stdout)
+    expect outcome.exit_code == 0 and not outcome.stdout.contains("can't")
+    expect committers.sorted() == crew.flat_map(worker => List.filled(6, worker))
+    expect run_command("scan db") == CommandResult { stdout: scan_after(committers) }
+  })
+}
+
+test "a crash at each record of giving way leaves only whole batches" with scenarios {
+  with_tree(() => {
+    records = each(1..=18)
+    outcome =
+      run_command("run db - --wait -q --cache-pages 1 --crash-after {records}", input: give_way)
+    expect outcome.exit_code == 4
+
+    // Bob's commit is the run's 13th record, and Ann's is its last.
+    expect run_command("scan db").stdout.lines().map(line => copy line[..7]) == match records {
+      18 => ["r10 Bro", "r20 Flo", "r30 Pav", "r50 Fal"]
+      13..=17 => ["r10 Lam", "r20 Flo", "r30 Loo"]
+      else => []
+    }
+  })
+}

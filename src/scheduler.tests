@@ -1,0 +1,230 @@
+// Random scripts, compared with a slow model that has no pages, no log and no lines of waiters.
+import random { Rng }
+import system { FakeDisk, FakeStdout, Stdout }
+import ./helpers { Transcript }
+import ./node { KeyRange }
+import ./page { Layout }
+import ./pager { Crashed, RecordCount }
+import ./script { Script }
+import ./trace { Trace }
+
+with Trace = Transcript {}, Fs, Disk, FileInfo, FileControl = FakeDisk.new()
+with Stdout, Console = FakeStdout.new()
+
+type Verb = begin | put | delete | get | commit | abort
+data Line { worker: Text, verb: Verb, key: Text = "", value: Text = "" }
+
+// A batch's changes are kept aside until it commits.
+data Attempt { lines: List<Line> = [], changes: Map<Text, Text?> = Map() }
+
+type Until = free(key: Text) | ended(holder: Text) | now
+data Waiter { worker: Text, until: Until }
+
+type Model {
+  open: Map<Text, Attempt> = Map(),
+  set_aside: List<Line> = [],
+  waiters: List<Waiter> = [],               // in the order in which their waits began
+  states: List<Map<Text, Text>> = [Map()],  // the entries at first, and after each commit
+  output: List<Text> = [],
+}
+
+fn Model.of(lines: [Line]) -> Model {
+  var model = Model {}
+  for line in lines {
+    model.set_aside.push(line)
+    model.work(line.worker)
+    model.let_ready_go_on()
+  }
+
+  while model.open.keys().filter(worker => model.until(worker) is none).min() is some(worker) {
+    model.end(worker, "rolled back, since the batch was left open")
+    model.let_ready_go_on()
+  }
+
+  expect model.open.is_empty() and model.waiters.is_empty() and model.set_aside.is_empty()
+  model
+}
+
+fn Model.committed(self) -> Map<Text, Text> { @states[@states.size - 1] }
+
+fn Model.holder(self, key: Str) -> Text? {
+  @open.keys().first_where(worker => @open[worker].changes.has(key))
+}
+
+fn Model.until(self, worker: Str) -> Until? {
+  @waiters.first_where(waiter => waiter.worker == worker)?.until
+}
+
+fn Model.is_ready(self, waiter: Waiter) -> Bool {
+  if waiter.until is :free(key) { @holder(key) is none } else { waiter.until is :now }
+}
+
+fn Model.let_ready_go_on(edit self) {
+  while @waiters.find_where(waiter => @is_ready(waiter)) is some(at) {
+    waiter = @waiters.remove(at)
+    @output.push("{waiter.worker} {if waiter.until is :now { "tries again" } else { "goes on" }}")
+    @work(waiter.worker)
+  }
+}
+
+fn Model.work(edit self, worker: Str) {
+  while @until(worker) is none
+      and @set_aside.find_where(line => line.worker == worker) is some(at) {
+    line = @set_aside[at]
+    needs_key = line.verb is :get or (line.verb is :put | :delete and @open.has(worker))
+    if needs_key and @holder(line.key) is some(holder) and holder != worker {
+      @meet_holder(worker, line.key, holder)
+    } else {
+      @serve(@set_aside.remove(at))
+    }
+  }
+}
+
+fn Model.leads_to(self, worker: Str, asker: Str) -> Bool {
+  if worker == asker { return true }
+  @until(worker) is some(:free(key)) and @holder(key) is some(next) and @leads_to(next, asker)
+}
+
+fn Model.meet_holder(edit self, worker: Str, key: Str, holder: Str) {
+  if @leads_to(holder, worker) {
+    @set_aside = @open[worker].lines + @set_aside
+    @open.swap_remove(worker)
+    @output.push("{worker} rolled back, to give way to {holder} on {key}")
+    @waiters.push(Waiter { worker, until: :ended(holder) })
+  } else {
+    @output.push("{worker} waits for {key}: {holder} holds the key")
+    @waiters.push(Waiter { worker, until: :free(key) })
+  }
+}
+
+fn Model.serve(edit self, line: Line) {
+  (worker, key) = (line.worker, line.key)
+  is_open = @open.has(worker)
+  var entries = @committed()
+  if is_open {
+    @open[worker].lines.push(line)
+    for changed, value in @open[worker].changes {
+      if value is some(text) { entries[changed] = text } else { entries.swap_remove(changed) }
+    }
+  }
+
+  match line.verb {
+    :get if entries.has(key) => @output.push("{worker} reads {key}: {entries[key]}")
+    :get => @output.push("{worker} finds no {key}")
+    :begin if is_open => @refuse(line, "a batch is already open")
+    :begin => @open[worker] = Attempt { lines: [line] }
+    _ if not is_open => @refuse(line, "no batch is open")
+    :put => @open[worker].changes[key] = line.value
+    :delete if entries.has(key) => @open[worker].changes[key] = none
+    :delete => @refuse(line, "there's no such key")
+    :abort => @end(worker, "rolled back")
+    :commit => {
+      @states.push(entries)
+      @end(worker, "committed")
+    }
+  }
+}
+
+fn Model.refuse(edit self, line: Line, reason: Str) {
+  @output.push("{line.worker} can't {"{line.verb.name} {line.key}".trim()}: {reason}")
+}
+
+fn Model.end(edit self, worker: Str, how: Str) {
+  @open.swap_remove(worker)
+  @output.push("{worker} {how}")
+  for edit waiter in @waiters {
+    if waiter.until is :ended(holder) and holder == worker { waiter.until = :now }
+  }
+}
+
+// Few keys make crowds and short circles. As many keys as workers make long chains.
+fn random_lines(edit rng: Rng) -> List<Line> {
+  workers = 2 + rng.below(15)
+  keys = 1 + rng.below(2 * workers)
+  var lines = List<Line>(), begun = Set<Text>()
+  for number in 0..rng.below(20 * workers) {
+    (worker, key) = ("w{rng.below(workers)}", "k{rng.below(keys)}")
+    line = match if begun.has(worker) or rng.below(8) == 0 { rng.below(24) } else { 0 } {
+      0 => Line { worker, verb: :begin }
+      1..=3 => Line { worker, verb: :commit }
+      4 => Line { worker, verb: :abort }
+      5..=7 => Line { worker, verb: :get, key }
+      8..=10 => Line { worker, verb: :delete, key }
+      else => Line { worker, verb: :put, key, value: "{number}{"-".repeat(rng.below(60))}" }
+    }
+
+    if line.verb is :begin { begun.add(worker) }
+    if line.verb is :commit | :abort { begun.swap_remove(worker) }
+    lines.push(line)
+  }
+
+  lines
+}
+
+// Runs the lines on a new tree, with directives among them. Returns the number of refusals.
+fn run_lines(lines: [Line], edit rng: Rng, crash_after: RecordCount? = none) -> Int {
+  var text = ""
+  for line in lines {
+    text.add("{line.worker} {line.verb.name} {line.key} {line.value}\n")
+    if rng.below(20) == 0 {
+      text.add(["flush\n", "checkpoint\n", "compact\n"][rng.below(3)])
+    }
+  }
+
+  engine.create("db", Layout { page_size: 256 })
+  engine.recover("db")
+  var store = engine.open("db", engine.Settings { cache_pages: 2 + rng.below(8), crash_after })
+  scripts = [Script { name: "random", text }]
+  run(edit store, script.schedule(scripts, none))
+}
+
+fn printed_lines() -> List<Text> { Stdout.out.utf8_lossy().lines().map(line => copy line) }
+
+fn stored_entries() -> Map<Text, Text> {
+  var store = engine.open("db"), entries = Map<Text, Text>()
+  store.scan(KeyRange {}, (key, value) => { entries[key] = value })
+  entries
+}
+
+// Returns the model, once the run has agreed with it.
+fn compare_with_model(lines: [Line], edit rng: Rng) -> Model {
+  model = Model.of(lines)
+  refused = run_lines(lines, edit rng)
+  expect printed_lines() == model.output
+  expect refused == model.output.count(line => line.contains("can't"))
+  expect stored_entries() == model.committed()
+  model
+}
+
+test "a run prints and stores what the model does" (seed: Int) {
+  set_time_limit(120s)
+  var rng = random.new(seed)
+  _ = compare_with_model(random_lines(edit rng), edit rng)
+}
+
+test "a long run meets every kind of line, and agrees with the model" {
+  var rng = random.new(1), lines = List<Line>()
+  for _ in 0..10 { lines.append(random_lines(edit rng)) }
+  model = compare_with_model(lines, edit rng)
+  for words in ["waits for", "goes on", "give way", "tries again", "left open", "no such key"] {
+    expect model.output.any(line => line.contains(words))
+  }
+}
+
+test "a crash after any record leaves the commits that the model had made by then" (seed: Int) {
+  set_time_limit(120s)
+  var rng = random.new(seed)
+  lines = random_lines(edit rng)
+  model = Model.of(lines)
+  crash_after = 1 + rng.below(lines.size + 1)
+  _ = run_lines(lines, edit rng, crash_after) catch Crashed(_) {}
+
+  output = printed_lines()
+  expect output == model.output.first_items(output.size)
+
+  // The crash may have come between a commit's record and its line.
+  commits = output.count(line => line.ends_with("committed"))
+  is_in_doubt = model.output.get(output.size) is some(next) and next.ends_with("committed")
+  entries = stored_entries()
+  expect entries == model.states[commits] or (is_in_doubt and entries == model.states[commits + 1])
+}
