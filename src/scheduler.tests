@@ -228,3 +228,29 @@ test "a crash after any record leaves the commits that the model had made by the
   entries = stored_entries()
   expect entries == model.states[commits] or (is_in_doubt and entries == model.states[commits + 1])
 }
+
+// Random lines seldom make a chain so long that its shortcuts are taken after it has come apart.
+test "chains that grow, come apart and close agree with the model" (seed: Int) {
+  set_time_limit(120s)
+  var rng = random.new(seed), lines = List<Line>()
+  for number in 0..16 {
+    lines.push(Line { worker: "w{number}", verb: :begin })
+    lines.push(Line { worker: "w{number}", verb: :put, key: "k{number}", value: "own" })
+  }
+
+  for number in 1..16 {
+    lines.push(Line { worker: "w{number}", verb: :get, key: "k{number - 1}" })
+  }
+
+  for number in 0..16 {
+    worker = "w{number}"
+    lines.push(Line { worker: "reader{number}", verb: :get, key: "k{rng.below(16)}" })
+    for _ in 0..rng.below(3) {
+      lines.push(Line { worker, verb: :get, key: "k{rng.below(16)}" })
+    }
+
+    lines.push(Line { worker, verb: :commit })
+  }
+
+  _ = compare_with_model(lines, edit rng)
+}

@@ -19,6 +19,7 @@ pub type Waits {
   candidates: SortedSet<Number> = SortedSet.new(),  // the waits that may be over
   blocked: Map<Text, List<Number>> = Map(),         // by the worker that holds their keys
   giving_way: Map<Text, List<Number>> = Map(),      // by the worker whose batch they wait for
+  shortcuts: Map<Number, Number> = Map(),           // see `further_in_chain`
   next_number: Number = 0,
 }
 
@@ -68,6 +69,7 @@ pub fn Waits.pop_ready(edit self, batches: Batches) -> Wait? {
 fn Waits.remove(edit self, number: Number) -> Wait {
   wait = @by_number.swap_remove(number) else panic("a candidate is still waiting")
   @numbers.swap_remove(wait.worker)
+  @shortcuts.swap_remove(number)
   if wait.awaited is :key(key) {
     edit line = @lines[key]
     line.pop_front()
@@ -84,13 +86,20 @@ fn Wait.key_holder(self, batches: Batches) -> Str? {
 }
 
 // Whether the holder waits for a key that the asker holds, directly or through other workers.
-pub fn Waits.would_close_circle(self, batches: Batches, asker: Str, holder: Str) -> Bool {
+pub fn Waits.would_close_circle(edit self, batches: Batches, asker: Str, holder: Str) -> Bool {
   var number = @numbers.get(holder) else return false
-  while @next_in_chain(batches, number) is some(next) { number = next }
+  while @further_in_chain(batches, number) is some(next) {
+    // Each walk about halves the next one, or building a long chain would take quadratic time.
+    if @further_in_chain(batches, next) is some(beyond) { @shortcuts[number] = beyond }
+    number = next
+  }
+
   @by_number[number].key_holder(batches) == asker
 }
 
-// Returns the wait of the worker that holds this wait's key.
-fn Waits.next_in_chain(self, batches: Batches, number: Number) -> Number? {
+// Returns a wait that this one is stuck behind. A waiting worker keeps its keys, so a chain comes
+// apart only from its far end, and a shortcut is good for as long as the wait that it leads to.
+fn Waits.further_in_chain(self, batches: Batches, number: Number) -> Number? {
+  if @shortcuts.get(number) is some(far) and @by_number.has(far) { return far }
   @numbers.get(try @by_number[number].key_holder(batches))
 }

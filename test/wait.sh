@@ -1,5 +1,5 @@
 #!/bin/sh
-# Gives `run --wait` long backlogs and crowds. Each run takes a second or two, and would take
+# Gives `run --wait` long backlogs, crowds and chains. Each run takes a second or two, and would take
 # minutes if the cost of a step grew with the number of steps or workers that are waiting.
 set -eu
 
@@ -34,3 +34,14 @@ test "$("$PROGRAM" get db key)" = 1999
 run 'for (n = 0; n <= 200000; n++) print "w" n " begin\nw" n " put key " n'
 test "$(count 'goes on')" = 200000
 test "$(count 'left open')" = 200001
+
+# 100,000 workers each wait for the one before, until the first closes the circle.
+chain='for (n = 0; n < 100000; n++) print "w" n " begin\nw" n " put k" n
+  for (n = 1; n < 100000; n++) print "w" n " put k" n - 1'
+run "$chain"'; print "w0 put k99999"'
+test "$(count 'give way')" = 1
+test "$(count 'left open')" = 100000
+
+# That chain comes apart from its front, while newcomers keep asking for the key at its back.
+run "$chain"'; for (n = 0; n < 100000; n++) print "w" n " abort\nv" n " get k99999"'
+test "$(count 'finds no k99999')" = 100000
