@@ -4,11 +4,18 @@ import ./script { Request }
 // The steps before `settled` are never taken again. From there to `taken` are those of the open
 // batch, if there is one. The rest are set aside.
 pub type Backlog { steps: List<Request> = [], settled: Size = 0, taken: Size = 0 }
+  claim @settled <= @taken <= @steps.size
+
+  // What can be taken again starts with a `begin`, and has no commit or abort that was taken.
+  claim @settled == @taken or @steps.get(@settled) is some(:begin)
+  claim every at in @settled..@taken { @steps.get(at) is not some(:commit | :abort) }
+  claim every method { @settled >= old @settled }
 
 pub fn Backlog.new() -> Backlog { Backlog {} }
 
 pub fn Backlog.add(edit self, request: Request) {
   from request
+  claim @steps == old @steps + [request] and @taken == old @taken and @settled == old @settled
 
   @steps.push(request)
 }
@@ -17,6 +24,14 @@ pub fn Backlog.next(self) -> Request? { @steps.get(@taken) }
 
 // Moves past the next step, which has been served or refused.
 pub fn Backlog.advance(edit self) {
+  claim @steps == old @steps and @taken == old @taken + 1
+
+  // A batch's steps can all be taken again until its commit or abort.
+  spec step = old @steps[old @taken]
+  claim if step is :begin or (old @settled < old @taken and step is not :commit | :abort) {
+    @settled == old @settled
+  }
+
   is_batch_open = match @steps[@taken] {
     :begin => true
     :commit | :abort => false
@@ -28,4 +43,8 @@ pub fn Backlog.advance(edit self) {
 }
 
 // Sets the open batch's steps aside again, from its `begin`.
-pub fn Backlog.rewind(edit self) { @taken = @settled }
+pub fn Backlog.rewind(edit self) {
+  claim @steps == old @steps and @taken == old @settled
+
+  @taken = @settled
+}

@@ -14,6 +14,9 @@ type Scheduler {
 
 // Returns the number of refusals. Batches that are left open are rolled back.
 pub fn run(edit engine: Engine, steps: [Step]) -> Int {
+  claim before runner.report_refusal(_, _, refusal) { refusal is not :held_by(_) }
+  claim if succeeds { engine.batches.open.is_empty() }
+
   var scheduler = Scheduler {}
   for step in steps {
     match step {
@@ -33,12 +36,32 @@ pub fn run(edit engine: Engine, steps: [Step]) -> Int {
 
 // Takes the worker's steps until none is left, or it has to wait.
 fn Scheduler.take_steps(edit self, edit engine: Engine, worker: Str) {
+  claim before Scheduler.try_step(scheduler, _, who, request) {
+    who == worker
+      and not scheduler.waits.is_waiting(worker)
+      and scheduler.backlogs.get(worker) is some(own)
+      and own.next() == request
+  }
+
+  claim if succeeds {
+    @waits.is_waiting(worker) or @backlogs[worker].next() is none
+  }
+
   while not @waits.is_waiting(worker) and @backlogs[worker].next() is some(request) {
     @try_step(edit engine, worker, request)
   }
 }
 
 fn Scheduler.try_step(edit self, edit engine: Engine, worker: Str, request: Request) {
+  // The worker moves past the step just if it was served or refused, and otherwise waits.
+  claim if succeeds {
+    if runner.serve returned _ or runner.report_refusal called {
+      Backlog.advance.calls.size == 1
+    } else {
+      Backlog.advance never called and @waits.is_waiting(worker)
+    }
+  }
+
   runner.serve(edit engine, worker, request) catch Refusal(refusal) {
     if refusal is :held_by(holder) {
       key = request.key() else panic("only a step on a key can find it held")
@@ -55,6 +78,11 @@ fn Scheduler.try_step(edit self, edit engine: Engine, worker: Str, request: Requ
 }
 
 fn Scheduler.wait_or_give_way(edit self, edit engine: Engine, worker: Str, key: Str, holder: Str) {
+  // A batch is set aside again exactly when it has been rolled back.
+  claim before Backlog.rewind(_) { Engine.roll_back(_, worker) returned _ }
+  claim if succeeds { Backlog.rewind.calls.size == Engine.roll_back.calls.size }
+  claim if succeeds { engine.batches.keeps_others(old engine.batches, worker) }
+
   if @waits.would_close_circle(engine.batches, worker, holder) {
     engine.roll_back(worker)
     Console.print("{worker} rolled back, to give way to {holder} on {key}")
@@ -91,5 +119,9 @@ fn Scheduler.finish(edit self, edit engine: Engine) {
         _ = left_open.add(resumed)
       }
     }
+  }
+
+  if not engine.batches.open.is_empty() or not @waits.is_empty() {
+    panic("every chain of waits leads to a batch that's left open")
   }
 }

@@ -25,6 +25,8 @@ pub type Waits {
 
 pub fn Waits.new() -> Waits { Waits {} }
 
+pub fn Waits.is_empty(self) -> Bool { @numbers.is_empty() }
+
 pub fn Waits.is_waiting(self, worker: Str) -> Bool { @numbers.has(worker) }
 
 pub fn Waits.add(edit self, take wait: Wait) {
@@ -58,6 +60,11 @@ pub fn Waits.free_keys(edit self, holder: Str) {
 
 // Ends and returns the earliest wait whose worker is ready.
 pub fn Waits.pop_ready(edit self, batches: Batches) -> Wait? {
+  claim if result is some(wait) {
+    not @is_waiting(wait.worker)
+      and if wait.awaited is :key(key) { batches.rival(wait.worker, key) is none }
+  }
+
   while @candidates.pop_first() is some(number) {
     holder = @by_number[number].key_holder(batches) else return @remove(number)
     @blocked.get_or_insert(holder, []).push(number)
