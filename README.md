@@ -60,7 +60,7 @@ Now crash with a batch open. Recovery repeats the log, and then rolls back what 
 | Command | What it does |
 |-|-|
 | `init DIR [--page-size N]` | Creates an empty tree. With the default of 4096, a key can have 256 bytes, and a key and its value 1,754 |
-| `run DIR SCRIPT...` | Runs scripts, where `-` is standard input. `--cache-pages N` sets the size of the cache |
+| `run DIR SCRIPT...` | Runs scripts, where `-` is standard input. `--wait` has workers wait for held keys. `--cache-pages N` sets the size of the cache |
 | `recover DIR` | Recovers from a crash. `run`, `scan`, `get`, `tree` and `check` also do that first |
 | `scan DIR [--from KEY] [--before KEY]` | Prints the entries in order |
 | `get DIR KEY` | Prints one value |
@@ -102,7 +102,7 @@ Each line is a step, and one that starts with `#` is a comment. If any line is w
 | Step | What it does |
 |-|-|
 | `WORKER begin` | Opens the worker's batch |
-| `WORKER put KEY VALUE`, `WORKER delete KEY` | Changes a key, and holds it until the batch ends. Meanwhile, others' steps on that key are refused |
+| `WORKER put KEY VALUE`, `WORKER delete KEY` | Changes a key, and holds it until the batch ends. Meanwhile, others' steps on that key are refused, or with `--wait` they wait |
 | `WORKER get KEY` | Prints the worker's own value for the key, or else the committed one |
 | `WORKER commit`, `WORKER abort` | Ends the batch. One that's still open at the end of the run is rolled back |
 | `flush` | Writes the log and every changed page, committed or not |
@@ -112,6 +112,35 @@ Each line is a step, and one that starts with `#` is a comment. If any line is w
 
 One script can interleave many workers. Several scripts take turns, a step at a time, or in a
 shuffled order that `--seed N` repeats. A worker can appear in only one of them.
+
+## Waiting for a held key
+
+With `run --wait`, a `put`, `delete` or `get` on a key that another batch holds isn't refused. That
+step and its worker's later ones are set aside, and the other workers carry on. The waiting worker's
+batch stays open, and keeps its keys. Here Bob wants Ann's r10, and then Ann wants Bob's r30:
+
+    $ tmp/main init tmp/streets
+    $ tmp/main run tmp/streets examples/give-way.txt --wait --quiet
+    bob waits for r10: ann holds the key
+    ann rolled back, to give way to bob on r30
+    bob goes on
+    bob committed
+    ann tries again
+    ann committed
+
+- **Going on.** A worker is ready when nobody holds its key. Before the scripts' next step, ready
+  workers take their set-aside steps, starting with the one whose wait began first. A step is judged
+  when it runs, so a `delete` that waited may find no key.
+- **Giving way.** If a wait would close a circle of workers who wait for each other's keys, the one
+  that's asking is rolled back instead. It tries its batch again from `begin`, once the holder's batch
+  has committed, aborted or been rolled back as left open. Repeated steps print again.
+- **The end of a run.** Of the workers that aren't waiting, the first by name with a batch open is
+  rolled back, and the ready ones go on. That repeats until no batch is open and nobody waits.
+- **A `get` still holds no key.** Another batch can change what you've read before yours commits, and
+  a batch that's tried again reads afresh.
+
+`flush`, `checkpoint`, `compact` and `crash` never wait, and a crash loses what's set aside. Waiting
+and giving way leave the exit code at 0. Any refusal gives 1, even in an attempt that gave way.
 
 ## What the disk has to do
 
@@ -164,6 +193,14 @@ Proved:
   only with a log that has nothing to redo or undo. Opening changes no file, except by a recovery
   that they've found to be needed. They take an exclusive lock before that, as `run` and `recover`
   do before they open the tree, but never ask to wait as long as a second for it at a time.
+- **Waiting.** With `--wait`, no step is refused for a held key. A worker takes the steps that it was
+  given in order, and none while it waits. It moves past a step only once that has been served or
+  refused. One that waits for a key is chosen to go on only when no other batch holds it. That a run
+  ends with no batch open and nobody waiting is checked on every run. That each worker is given all
+  of its steps is only tested.
+- **Giving way.** A batch's steps are set aside again only after it has been rolled back, which
+  leaves the other batches as they were. They start at a `begin`, and never include a commit or an
+  abort that was already taken.
 
 Only tested:
 - That those steps add up: the whole tree stays sound, a rollback leaves the entries as if its batch
@@ -171,6 +208,10 @@ Only tested:
   compares every read, rollback and recovery of random interleavings with a plain model, through
   crashes, torn writes, failed syncs, crashes during recovery, losses of the log's end and wrong
   page files. It uses pages of 256 to 65,536 bytes, and keys outside ASCII.
+- That a run with `--wait` ends with every step taken, who gives way, who goes on next, and that the
+  tree is as if the committed batches had been made one at a time. src/scheduler.tests compares random
+  scripts' output and entries with a plain model, through crashes too. test/wait.sh sets aside 200,000
+  steps, and has 200,000 workers wait for one key and 100,000 wait in a chain.
 - That the cache, the page file and the log give back what was put in them.
 - That the locks are on the tree's folder and are held for long enough, that a reader writes nothing
   once the tree is open, and who waits for whom. src/sharing.tests runs readers whose output is
@@ -186,3 +227,6 @@ Start with src/engine.stet, which has batches, rollback and recovery, and src/un
 the rule for the original page. src/reader.stet has how readers share the tree. Below those are
 tree.stet (the search, splits and merges), links.stet (a branch's children), pager.stet (the cache),
 page_file.stet and wal.stet (the log). record.stet lists all that can be logged.
+
+Above the engine, src/runner.stet takes a script's steps. For `--wait`, scheduler.stet chooses which
+to take, backlog.stet keeps each worker's steps, and waits.stet has who waits for what.
