@@ -1,7 +1,11 @@
 # Notes
 
 ## Open questions
-None.
+- Should `undo` free a key that its batch had already changed before? The ticket says that the key is
+  free straight away. But after `ann put a 1`, `ann put a 2` and `ann undo`, the key has Ann's
+  uncommitted 1. If Bob could then commit a value, Ann's abort would wipe it out, and her commit would
+  lack her own change. That breaks rules 1, 5, 12 and 13, so the key stays held until the batch has no
+  change to it left.
 
 ## Rules that must always hold
 1. Rolling back my batch takes back all of my changes, and never touches anybody else's keys.
@@ -20,6 +24,8 @@ None.
     commits at most once.
 12. The tree holds the committed batches' changes, as if they'd been made one batch at a time, in the
     order of their commits.
+13. A change that was taken back is never committed, even after a crash, and the batch's other changes
+    still commit together or not at all.
 
 ## Other rules
 - Keys are ordered by their bytes. A key is one word, and a value is the rest of its line, trimmed.
@@ -35,10 +41,13 @@ None.
 - A `put` or a `delete` with no open batch, or a `put` that's too large, is refused without waiting.
 - A refusal in an attempt that gave way still makes the run exit with 1, even if the step then works.
 - A worker's `get` needs no open batch, and doesn't hold the key. Deleting a missing key is refused.
+- `undo` prints the same line whether or not it frees the key.
+- `log` and a recovery's `redo` lines show an `undo` step as `ann takes back r10 on page 1`. It's one
+  record, and a later rollback doesn't count it as undone before the crash.
 - A batch can still commit after one of its steps was refused. The run then exits with 1.
 - A page that a delete or a shorter value leaves under a quarter full merges with a neighbor that has
   the same parent, if they fit on one page. Freed pages are used again, but the file never shrinks.
-- A rollback never merges pages. Those that it empties stay until later work merges them.
+- A rollback or an `undo` never merges pages. Those that it empties stay until later work merges them.
 - A split or a merge is safe from a crash once its record is synced, and not before. That happens
   with the next commit or page write, so the trace can show one that a crash then loses.
 - The log starts over at a checkpoint: after a run or a recovery, and whenever a batch's record finds
