@@ -12,14 +12,30 @@ pub data Batch { changes: List<Change> = [], undone: Size = 0 } where undone <= 
 
 pub fn Batch.left_to_undo(self) -> Size { @changes.size - @undone }
 
-pub type Batches { pub readonly open: Map<Text, Batch>, owners: Map<Text, Text> }
+// The worker that holds a key, and where in its batch the first change to that key is.
+data Owner { worker: Text, first_change: Size? }
+
+// Releases without `undo` saved only the worker. No step runs before recovery has ended their
+// batches.
+pub Owner is Bytes {
+  version = 2
+  fn upgrade(take old: Text) -> Owner { Owner { worker: old, first_change: none } }
+}
+
+pub type Batches { pub readonly open: Map<Text, Batch>, owners: Map<Text, Owner> }
   // A batch holds every key that it has changed.
   // allow(slow-guard): the loops visit each change once.
   claim every worker, batch in @open {
-    every change in batch.changes { @owners.get(change.key) == worker }
+    every at, change in batch.changes {
+      @owners.get(change.key) is some(owner)
+        and owner.worker == worker
+        and if owner.first_change is some(first) {
+          first <= at and batch.changes[first].key == change.key
+        }
+    }
   }
 
-pub Batches is Bytes
+pub Batches is Bytes { is_saved = true }
 
 // Whichever batch is rolled back, it has no key to undo that another open batch has changed.
 pub proof fn no_key_is_shared(batches: Batches, first: Text, second: Text) {
@@ -59,7 +75,7 @@ pub fn Batches.rival(self, worker: Str, key: Str) -> Str? {
   from self
 
   owner = try @owners.get(key)
-  if owner == worker { none } else { owner }
+  if owner.worker == worker { none } else { owner.worker }
 }
 
 pub fn Batches.begin(edit self, worker: Str) {
@@ -72,8 +88,9 @@ pub fn Batches.add_change(edit self, worker: Str, take change: Change) {
   require @open.has(worker) and @open[worker].undone == 0
   require @rival(worker, change.key) is none
 
-  @owners[change.key] = worker
-  @open[worker].changes.push(change)
+  edit changes = @open[worker].changes
+  _ = @owners.get_or_insert(change.key, Owner { worker, first_change: changes.size })
+  changes.push(change)
 }
 
 // Returns the newest change that hasn't been rolled back.

@@ -10,6 +10,10 @@ const crash: [u8] = embed "../examples/crash.txt"
 // The files that those two scripts left, in the last release whose trees had no id.
 const earlier_tree = embed "samples/no-tree-id/"
 
+// A crash in the last release without `undo`. Ann and Bob were open at the checkpoint, and then
+// both changed a key again, and Bob committed.
+const earlier_open_batches = embed "samples/open-batches/"
+
 // Runs a test's commands on a machine that has an empty tree in the folder db.
 fn with_tree(scene: fn()) {
   scenarios.run(main, autostart: false, () => {
@@ -260,6 +264,15 @@ test "a crashed tree from an earlier release is recovered, and goes on working" 
     expect run_script("eve begin; eve put r80 Later; eve commit; flush; crash").exit_code == 4
     expect scanned_keys() == "r20 r30 r35 r40 r45 r60 r80"
     expect run_command("check db").exit_code == 0
+  })
+}
+
+test "the open batches in an earlier release's checkpoint are recovered" with scenarios {
+  with_tree(() => {
+    for (name, contents) in earlier_open_batches { write_file("db/{name}", contents) }
+    scan = run_command("scan db")
+    expect scan.stderr.contains("roll back ann: 4 changes to undo\n")
+    expect scan.stdout == "a kept\nc kept\n"
   })
 }
 
