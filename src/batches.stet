@@ -68,6 +68,15 @@ pub spec fn Batches.has_undone_one(self, before: Batches, worker: Str) -> Bool {
     and now.undone == earlier.undone + 1
 }
 
+// Whether the only difference is that the worker's batch has lost its newest change.
+pub spec fn Batches.has_taken_back(self, before: Batches, worker: Str) -> Bool {
+  @keeps_others(before, worker)
+    and (before.open.get(worker), @open.get(worker)) is (some(earlier), some(now))
+    and earlier.changes.size > 0
+    and now.changes == earlier.changes[..earlier.changes.size - 1]
+    and now.undone == 0
+}
+
 pub fn Batches.new() -> Batches { Batches { open: Map(), owners: Map() } }
 
 // Returns the worker that holds the key, unless it's free or is this worker's own.
@@ -111,6 +120,21 @@ pub fn Batches.mark_undone(edit self, worker: Str) {
   require @open.has(worker)
 
   @open[worker].undone += 1
+}
+
+// Forgets the newest change. Its key stays held if the batch has an earlier change to it, or a
+// rollback of that one could wipe out another worker's value.
+pub fn Batches.take_back(edit self, worker: Str) {
+  require @open.has(worker) and @open[worker].undone == 0 and @open[worker].changes.size > 0
+
+  spec key = (old @open)[worker].changes[(old @open)[worker].changes.size - 1].key
+  claim if (old @owners)[key].first_change is not none {
+    @owners.has(key) == any left in @open[worker].changes { left.key == key }
+  }
+
+  edit changes = @open[worker].changes
+  change = changes.pop() else panic("the batch has a change")
+  if @owners[change.key].first_change == changes.size { _ = @owners.swap_remove(change.key) }
 }
 
 // Ends the batch, and frees its keys.

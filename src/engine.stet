@@ -30,6 +30,7 @@ pub type Refusal =
   | already_open
   | held_by(worker: Text)
   | no_such_key
+  | nothing_to_take_back
   | key_too_long(max_size: Int)
   | entry_too_large(max_size: Int)
 
@@ -233,24 +234,58 @@ pub fn Engine.roll_back(edit self, worker: Str) {
 }
 
 fn Engine.undo(edit self, worker: Str, change: Change) {
-  // It logs the key's old value, on the original page if the rule allows, and else after a search.
   claim if succeeds { Engine.log returned _ and undo.obstacle returned _ }
   claim Engine.log.calls.size <= 1
   claim if succeeds { @batches.has_undone_one(old @batches, worker) }
+  claim before Engine.log(_, record) {
+    record is :undo(who, write) and who == worker and is_prepared_undo(change, write)
+  }
+
+  write = @prepare_undo(worker, change)
+  @log(:undo(worker, write))
+}
+
+// Undoes the batch's newest change, and returns its key. The batch stays open.
+pub fn Engine.take_back(edit self, worker: Str) -> Text {
+  claim never uses tree.merge
+  claim if succeeds { @batches.has_taken_back(old @batches, worker) }
+  claim if succeeds { Engine.log.calls.size == 1 and Engine.log returned _ }
+  claim before Engine.log(_, record) {
+    record is :take_back(who, write)
+      and who == worker
+      and (old @batches).open.get(worker) is some(own)
+      and own.changes.last() is some(newest)
+      and is_prepared_undo(newest, write)
+  }
+
+  if not @batches.open.has(worker) { fail Refusal.no_batch }
+  change = @batches.open[worker].changes.last() else fail Refusal.nothing_to_take_back
+  write = @prepare_undo(worker, change)
+  @log(:take_back(worker, write))
+  change.key
+}
+
+spec fn is_prepared_undo(change: Change, write: Write) -> Bool {
+  any Engine.prepare_undo(_, _, about) returned prepared { about == change and prepared == write }
+}
+
+// Returns the write that undoes the change, once its page has room for it.
+fn Engine.prepare_undo(edit self, worker: Str, change: Change) -> Write {
+  claim identical(@batches, old @batches)
   claim before undo.obstacle(_, judged, about) {
     about == change
       and any Pager.page(_, id) returned found { id == change.page and found == judged }
   }
 
-  claim before Engine.log(_, record) {
-    record is :undo(who, write)
-      and who == worker
-      and write.key == change.key
-      and write.value == change.before
+  // It has the key's old value, on the original page if the rule allows, and else after a search.
+  claim if succeeds {
+    undo.obstacle returned _
+      and result.key == change.key
+      and result.value == change.before
       and if undo.obstacle returned none {
-        write.page == change.page
+        result.page == change.page
       } else {
-        any tree.make_room(_, key, _) returned found { key == change.key and write.page == found }
+        any tree.make_room(_, key, _) returned found { key == change.key and result.page == found }
       }
   }
 
@@ -264,7 +299,7 @@ fn Engine.undo(edit self, worker: Str, change: Change) {
     Trace.note(:undo_in_place(worker, change))
   }
 
-  @log(:undo(worker, Write { page: leaf, key: change.key, value: change.before }))
+  Write { page: leaf, key: change.key, value: change.before }
 }
 
 // Returns the workers that have a batch open, in order of name.
@@ -319,6 +354,7 @@ spec fn follows(before: Batches, record: Record, after: Batches) -> Bool {
     :begin(worker) => after.keeps_others(before, worker) and after.open.get(worker) == Batch {}
     :update(worker, change, _) => after.has_added(before, worker, change)
     :undo(worker, _) => after.has_undone_one(before, worker)
+    :take_back(worker, _) => after.has_taken_back(before, worker)
     :commit(worker) | :rolled_back(worker) =>
       after.keeps_others(before, worker) and not after.open.has(worker)
     :checkpoint(_) | :image(_) | :action(_, _) => identical(after, before)
@@ -333,6 +369,7 @@ fn Engine.track(edit self, record: Record) {
     :begin(worker) => @batches.begin(worker)
     :update(worker, change, _) => @batches.add_change(worker, change)
     :undo(worker, _) => @batches.mark_undone(worker)
+    :take_back(worker, _) => @batches.take_back(worker)
     :commit(worker) | :rolled_back(worker) => @batches.finish(worker)
     :checkpoint(_) | :image(_) | :action(_, _) => {}
   }

@@ -110,6 +110,41 @@ test "nobody else reads or changes a key that an open batch has changed" {
   expect engine.get("bob", "a") == "first"
 }
 
+test "a key is held until the batch's first change to it is taken back" {
+  var engine = empty_engine()
+  engine.save("bob", "a", "first")
+  engine.start("ann", "b a", "second")
+  engine.set("ann", "a", each(none, some("third")))
+  expect engine.take_back("ann") == "a"
+  expect engine.get("ann", "a") == "second"
+  expect engine.get("bob", "a") fails Refusal.held_by("ann")
+
+  expect engine.take_back("ann") == "a"
+  expect engine.get("bob", "a") == "first"
+  expect engine.get("bob", "b") fails Refusal.held_by("ann")
+}
+
+test "the end of a batch leaves alone a key that it took back" {
+  var engine = empty_engine()
+  engine.start("ann", "b a", "slip")
+  _ = engine.take_back("ann")
+  engine.start("bob", "a", "mine")
+  if each(false, true) { engine.commit("ann") } else { engine.abort("ann") }
+  expect engine.get("bob", "a") == "mine"
+  expect engine.get("ann", "a") fails Refusal.held_by("bob")
+}
+
+test "taking back may split a page, but never merges one" {
+  var engine = empty_engine()
+  engine.start("ann", "a c")
+  engine.set("ann", "c", none)
+  engine.save("bob", "b")
+  for leaves in ["1:a 2:bc", "1:a 2:b", "1: 2:b"] {
+    _ = engine.take_back("ann")
+    expect engine.leaves() == leaves
+  }
+}
+
 test "a refused step logs nothing" {
   var engine = empty_engine()
   engine.begin("ann")
@@ -119,6 +154,8 @@ test "a refused step logs nothing" {
   expect engine.set("ann", "k".repeat(17), "") fails Refusal.key_too_long(16)
   expect engine.set("ann", "ab", half_page) fails Refusal.entry_too_large(74)
   expect engine.set("bob", "a", "") fails Refusal.no_batch
+  expect engine.take_back("ann") fails Refusal.nothing_to_take_back
+  expect engine.take_back("bob") fails Refusal.no_batch
   expect engine.commit("bob") fails Refusal.no_batch
   expect engine.abort("bob") fails Refusal.no_batch
   expect engine.pager.wal.next_lsn == next_lsn
@@ -261,4 +298,20 @@ test "a recovery that crashed goes on from its last undo" {
   expect engine.leaves() == "1: 2:d"
   expect Trace.lines.has("roll back ann: 1 change to undo, after 1 undone before the crash")
   expect undo_lines().count(line => line.contains("removed")) == 2
+}
+
+test "recovery counts only the changes that weren't taken back" {
+  var engine = empty_engine()
+  engine.start("ann", "a b c", "draft")
+  if each(false, true) { engine.checkpoint() }
+  _ = engine.take_back("ann")
+  engine.save("bob", "c", "kept")
+  crash(engine)
+  expect open("db", Settings { crash_after: 1 }) fails pager.Crashed {}
+  expect Trace.lines.any(line => line.ends_with(": ann takes back c on page 1"))
+  expect Trace.lines.has("roll back ann: 2 changes to undo")
+
+  engine = open("db")
+  expect Trace.lines.has("roll back ann: 1 change to undo, after 1 undone before the crash")
+  expect engine.leaves() == "1:c" and engine.lookup("c") == "kept"
 }

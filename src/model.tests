@@ -13,16 +13,16 @@ import ./trace { Trace }
 
 with Trace = Transcript {}, Fs, Disk, FileInfo, FileControl = FakeDisk.new()
 
-// A batch's changes are kept aside until it commits.
-type Model { committed: Map<Text, Text> = Map(), pending: Map<Text, Map<Text, Text?>> = Map() }
+// A batch's changes are kept aside, in order, until it commits.
+type Model { committed: Map<Text, Text> = Map(), pending: Map<Text, List<(Text, Text?)>> = Map() }
 
 // What a worker is told when it reads a key.
 type Reading = value(Text?) | refused(Refusal)
 
 fn Model.get(self, worker: Str, key: Str) -> Reading {
   for owner, changes in @pending {
-    if not changes.has(key) { continue }
-    return if owner == worker { :value(changes[key]) } else { :refused(:held_by(owner)) }
+    (_, value) = changes.last_where(change => change.0 == key) else continue
+    return if owner == worker { :value(value) } else { :refused(:held_by(owner)) }
   }
 
   :value(@committed.get(key))
@@ -32,7 +32,7 @@ fn Model.set(edit self, worker: Str, key: Str, value: Text?) -> Refusal? {
   match @get(worker, key) {
     :refused(refusal) => return refusal
     :value(none) if value is none => return :no_such_key
-    :value(_) => @pending[worker][key] = value
+    :value(_) => @pending[worker].push((key, value))
   }
 
   none
@@ -42,7 +42,7 @@ fn Model.set(edit self, worker: Str, key: Str, value: Text?) -> Refusal? {
 fn Model.after_commits(self, workers: [Text]) -> Map<Text, Text> {
   var entries = @committed
   for worker in workers {
-    for key, value in @pending[worker] {
+    for (key, value) in @pending[worker] {
       if value is some(text) { entries[key] = text } else { _ = entries.swap_remove(key) }
     }
   }
@@ -88,7 +88,7 @@ fn Trial.step(edit self, edit store: Engine) {
   worker = "worker{@rng.below(4)}"
   if not @model.pending.has(worker) {
     store.begin(worker)
-    @model.pending[worker] = Map()
+    @model.pending[worker] = []
   }
 
   // The first worker's batches are long, so that plenty happens to their pages.
@@ -98,6 +98,9 @@ fn Trial.step(edit self, edit store: Engine) {
     3 if @rng.below(4) == 0 => store.compact()
     else => @change_a_key(edit store, worker)
   }
+
+  // Undos come on top of the other steps, and sometimes several in a row.
+  while @rng.below(7) == 0 { @take_back(edit store, worker) }
 
   // Any worker may read, whether or not it has a batch open.
   @check_reading(edit store, "worker{@rng.below(5)}", @random_key())
@@ -118,6 +121,19 @@ fn Trial.change_a_key(edit self, edit store: Engine, worker: Str) {
   store.set(worker, key, value) catch Refusal(reason) { refusal = reason }
   expect refusal == @model.set(worker, key, value)
   @check_reading(edit store, worker, key)
+}
+
+fn Trial.take_back(edit self, edit store: Engine, worker: Str) {
+  if not @model.pending.has(worker) {
+    expect store.take_back(worker) fails Refusal.no_batch
+  } else if @model.pending[worker].pop() is some((key, _)) {
+    taken_back = store.take_back(worker)
+    expect taken_back == key
+    @check_reading(edit store, worker, key)
+    @check_reading(edit store, "onlooker", key)
+  } else {
+    expect store.take_back(worker) fails Refusal.nothing_to_take_back
+  }
 }
 
 fn Trial.commit(edit self, edit store: Engine, worker: Str) {

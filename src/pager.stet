@@ -124,6 +124,7 @@ pub fn Pager.apply(edit self, lsn: Lsn, record: Record) {
   }
 
   claim if succeeds and record is :undo(_, write) { @has_made(lsn, write) }
+  claim if succeeds and record is :take_back(_, write) { @has_made(lsn, write) }
 
   for image in record.images() {
     @imaged.add(image.id)

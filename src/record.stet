@@ -38,8 +38,10 @@ pub type Record =
   | action(Action, List<Image>)
   | begin(worker: Text)
   | update(worker: Text, Change, after: Text?)
-  // Takes back the batch's newest remaining update. It's redone after a crash, but never undone.
+  // Rolls back the batch's newest remaining update. It's redone after a crash, but never undone.
   | undo(worker: Text, Write)
+  // The same for an `undo` step, after which the batch goes on as if it had never had that update.
+  | take_back(worker: Text, Write)
   | commit(worker: Text)
   | rolled_back(worker: Text)
 
@@ -54,6 +56,7 @@ pub fn Record.description(self) -> Text {
     :update(worker, change, some(_)) => "{worker} puts {change.key} on page {change.page}"
     :update(worker, change, none) => "{worker} deletes {change.key} from page {change.page}"
     :undo(worker, write) => "{worker} undoes {write.key} on page {write.page}"
+    :take_back(worker, write) => "{worker} takes back {write.key} on page {write.page}"
     :commit(worker) => "{worker} commits"
     :rolled_back(worker) => "{worker} is rolled back"
   }
@@ -64,7 +67,8 @@ pub fn Record.images(self) -> List<Image> {
   match self {
     :image(image) => [image]
     :action(_, images) => images
-    :checkpoint(_) | :begin(_) | :update(_, _, _) | :undo(_, _) | :commit(_) | :rolled_back(_) => []
+    :update(_, _, _) | :undo(_, _) | :take_back(_, _) => []
+    :checkpoint(_) | :begin(_) | :commit(_) | :rolled_back(_) => []
   }
 }
 
@@ -72,7 +76,7 @@ pub fn Record.images(self) -> List<Image> {
 pub fn Record.write(self) -> Write? {
   match self {
     :update(_, change, after) => Write { page: change.page, key: change.key, value: after }
-    :undo(_, write) => write
+    :undo(_, write) | :take_back(_, write) => write
     :checkpoint(_) | :image(_) | :action(_, _) | :begin(_) | :commit(_) | :rolled_back(_) => none
   }
 }

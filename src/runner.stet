@@ -83,6 +83,7 @@ fn reason(refusal: Refusal) -> Text {
     :already_open => "a batch is already open"
     :held_by(rival) => "{rival} holds the key"
     :no_such_key => "there's no such key"
+    :nothing_to_take_back => "there's nothing to take back"
     :key_too_long(max_size) => "a key can have at most {max_size} bytes"
     :entry_too_large(max_size) => "a key and its value can have at most {max_size} bytes"
   }
