@@ -46,6 +46,7 @@ pub fn serve(edit engine: Engine, worker: Str, request: Request) {
       some(value) => Console.print("{worker} reads {key}: {value}")
       none => Console.print("{worker} finds no {key}")
     }
+    :undo => Console.print("{worker} took back {engine.take_back(worker)}")
     :commit => {
       engine.commit(worker)
       acknowledge_commit(worker)
@@ -72,6 +73,7 @@ fn summary(request: Request) -> Text {
     :put(key, _) => "put {key}"
     :delete(key) => "delete {key}"
     :get(key) => "get {key}"
+    :undo => "undo"
     :commit => "commit"
     :abort => "abort"
   }

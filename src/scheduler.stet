@@ -74,6 +74,7 @@ fn Scheduler.try_step(edit self, edit engine: Engine, worker: Str, request: Requ
   }
 
   @backlogs[worker].advance()
+  if request is :undo { @waits.free_keys(worker) }
   if request is :commit | :abort { @waits.end_batch(worker) }
 }
 

@@ -6,13 +6,14 @@ pub type Request =
   | put(key: Str, value: Str)
   | delete(key: Str)
   | get(key: Str)
+  | undo
   | commit
   | abort
 
 pub fn Request.key(self) -> Str? {
   match self {
     :put(key, _) | :delete(key) | :get(key) => key
-    :begin | :commit | :abort => none
+    :begin | :undo | :commit | :abort => none
   }
 }
 
@@ -28,7 +29,7 @@ pub data Invalid { script: Text, line_number: Int, problem: Problem }
 
 pub fn Invalid.message(self) -> Text {
   reason: Text = match @problem {
-    :not_a_step => "expected WORKER begin|put KEY VALUE|delete KEY|get KEY|commit|abort, "
+    :not_a_step => "expected WORKER begin|put KEY VALUE|delete KEY|get KEY|undo|commit|abort, "
       + "or flush|checkpoint|compact|crash"
     :not_utf8 => "the line isn't UTF-8"
     :nul_byte => "a script can't contain a NUL byte"
@@ -113,6 +114,7 @@ fn parse_request(text: Str) -> Request? {
   if operands.is_empty() {
     return match verb {
       "begin" => :begin
+      "undo" => :undo
       "commit" => :commit
       "abort" => :abort
       else => none

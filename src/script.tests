@@ -4,6 +4,7 @@ test "each kind of line is read" {
   expect parse_line("ann put r1") == Step.request("ann", :put("r1", ""))
   expect parse_line("ann delete r1") == Step.request("ann", :delete("r1"))
   expect parse_line("ann get r1") == Step.request("ann", :get("r1"))
+  expect parse_line("ann undo") == Step.request("ann", :undo)
   expect parse_line("ann commit") == Step.request("ann", :commit)
   expect parse_line("ann abort") == Step.request("ann", :abort)
   expect parse_line("crash") == Step.directive(:crash)
@@ -13,6 +14,7 @@ test "each kind of line is read" {
 test "a missing or extra word is a mistake" {
   line = each("ann", "ann put", "ann commit now", "ann delete a b", "ann get a b", "ann add a")
   expect parse_line(line) fails Problem.not_a_step
+  expect parse_line(each("undo", "ann undo a")) fails Problem.not_a_step
 }
 
 test "whatever surrounds a key, put, get and delete agree on which key it is" {

@@ -53,7 +53,7 @@ pub fn Waits.end_batch(edit self, holder: Str) {
   for number in @giving_way.swap_remove(holder) else [] { _ = @candidates.add(number) }
 }
 
-// Call this when a batch has given way, which frees its keys but doesn't count as its end.
+// Call this after an undo or when a batch has given way, which frees keys but isn't its end.
 pub fn Waits.free_keys(edit self, holder: Str) {
   for number in @blocked.swap_remove(holder) else [] { _ = @candidates.add(number) }
 }

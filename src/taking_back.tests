@@ -1,0 +1,186 @@
+// The `undo` step. These tests run the real main on a simulated machine.
+import server/scenarios { CommandResult, check_all_or_nothing, run_command, write_file }
+import ./main as pagetree
+
+fn with_tree(scene: fn()) {
+  scenarios.run(pagetree.main, autostart: false, () => {
+    expect run_command("init db --page-size 256") == CommandResult {}
+    scene()
+  })
+}
+
+// Takes a script with "; " or a newline between its steps.
+fn run_script(steps: Str, options: Str = "-q") -> CommandResult {
+  run_command("run db - {options}", input: steps.replace("; ", "\n"))
+}
+
+fn printed(lines: Str, exit_code: Int = 0) -> CommandResult {
+  CommandResult { exit_code, stdout: "{lines}\n" }
+}
+
+// These five scripts make a day's work on one tree, in this order.
+const after_a_split = """
+  ann begin; ann put r10 Broken lamp on the corner of Mill Lane
+  ann put r50 Fallen tree across the cycle path
+  bob begin; bob put r20 Flooded underpass by the station
+  bob put r30 Loose paving outside the library
+  ann undo; bob put r50 Tree cleared
+  ann put r15 Wrong street; ann undo; ann commit; bob commit
+  """
+
+const before_an_abort = """
+  ann begin; ann put r11 Litter; ann put r50 Tree down again; ann undo; ann put r12 Noise
+  bob get r50; ann abort
+  """
+
+const with_refusals = """
+  cy undo; cy begin; cy undo; cy delete r20; cy put r30 Paving relaid; cy delete r99
+  cy undo; cy undo; cy undo; cy get r20; cy put r60 Graffiti; cy commit
+  """
+
+const with_waiters = """
+  ann begin; bob begin; ann put r70 A; bob put r71 B; bob put r72 Slip; bob undo
+  ann put r71 A; bob put r70 B; bob commit
+  cy begin; cy put r71 C; cy undo; cy commit
+  ann undo; ann undo; di get r70; ann put r73 A; ann commit
+  """
+
+const before_a_crash = """
+  ann begin; ann put r80 Never finished; ann put r81 Slip
+  bob begin; bob put r82 Pothole; bob delete r10
+  checkpoint; ann undo; bob undo
+  bob put r81 Blocked drain; ann put r83 Never finished; bob commit; flush; crash
+  """
+
+test "undo has a rollback's trace for one change, and frees the key" with scenarios {
+  expected = """
+      split page 1: keys from r20 move to page 2 (finished action, record 10)
+      undo ann r50: original page 1 now covers [..r20), so search from the root
+      undo ann r50: removed from page 2, found by search
+    ann took back r50
+      undo ann r15: removed from its original page 1, where the key still belongs and the change fits
+    ann took back r15
+    ann committed
+    bob committed
+    """
+  with_tree(() => {
+    expect run_script(after_a_split, options: "") == printed(expected)
+  })
+}
+
+test "a later rollback counts and undoes only the changes that are left" with scenarios {
+  expected = """
+      undo ann r50: restored on its original page 2, where the key still belongs and the change fits
+    ann took back r50
+    bob reads r50: Tree cleared
+      roll back ann: 2 changes to undo
+      undo ann r12: removed from its original page 1, where the key still belongs and the change fits
+      undo ann r11: removed from its original page 1, where the key still belongs and the change fits
+    ann rolled back
+    """
+  with_tree(() => {
+    _ = run_script(after_a_split)
+    expect run_script(before_an_abort, options: "") == printed(expected)
+  })
+}
+
+test "undo needs an open batch with a change, and refused steps don't count" with scenarios {
+  expected = """
+    cy can't undo: no batch is open
+    cy can't undo: there's nothing to take back
+    cy can't delete r99: there's no such key
+    cy took back r30
+    cy took back r20
+    cy can't undo: there's nothing to take back
+    cy reads r20: Flooded underpass by the station
+    cy committed
+    """
+  with_tree(() => {
+    _ = run_script(after_a_split)
+    expect run_script(with_refusals) == printed(expected, exit_code: 1)
+  })
+}
+
+test "undo is set aside and repeated, and wakes a waiter but not one that gave way" with scenarios {
+  expected = """
+    bob took back r72
+    ann waits for r71: bob holds the key
+    bob rolled back, to give way to ann on r70
+    ann goes on
+    cy waits for r71: ann holds the key
+    ann took back r71
+    cy goes on
+    cy took back r71
+    cy committed
+    ann took back r70
+    di finds no r70
+    ann committed
+    bob tries again
+    bob took back r72
+    bob committed
+    """
+  with_tree(() => {
+    expect run_script(with_waiters, "--wait -q") == printed(expected)
+  })
+}
+
+test "a key that the batch changed twice is waited for until both are taken back" with scenarios {
+  script = """
+    ann begin; ann put a 1; ann put a 2; bob begin; bob put a 3; bob commit
+    ann undo; ann get a; ann undo; ann abort
+    """
+  expected = """
+    bob waits for a: ann holds the key
+    ann took back a
+    ann reads a: 1
+    ann took back a
+    bob goes on
+    bob committed
+    ann rolled back
+    """
+  with_tree(() => {
+    expect run_script(script, "--wait -q") == printed(expected)
+    expect run_command("scan db") == printed("a 3")
+  })
+}
+
+test "after a crash and a wrong script, nothing that was taken back is there" with scenarios {
+  entries = """
+    r10 Broken lamp on the corner of Mill Lane
+    r20 Flooded underpass by the station
+    r30 Loose paving outside the library
+    r50 Tree cleared
+    r60 Graffiti
+    r70 B
+    r71 B
+    r73 A
+    r81 Blocked drain
+    r82 Pothole
+    """
+  with_tree(() => {
+    for script in [after_a_split, before_an_abort, with_refusals] { _ = run_script(script) }
+    _ = run_script(with_waiters, "--wait")
+    expect run_script(before_a_crash) == CommandResult {
+      ..printed("ann took back r81\nbob took back r10\nbob committed", exit_code: 4),
+      stderr: "pagetree: crashed, as asked\n",
+    }
+
+    expect run_script("ann begin; ann put r90 Never runs; ann undo r90; ann commit")
+      == CommandResult {
+        exit_code: 2,
+        stderr: "pagetree: -:3: expected WORKER begin|put KEY VALUE|delete KEY|get KEY|undo|"
+          + "commit|abort, or flush|checkpoint|compact|crash\n",
+      }
+
+    expect run_command("scan db -q") == printed(entries)
+  })
+}
+
+test "whatever fails, a run saves all of the changes that are left or none" with scenarios {
+  script = "ann begin; ann put a 1; ann delete r10; flush; ann undo; ann put z 2; ann commit"
+  with_tree(() => {
+    _ = run_script(after_a_split)
+    write_file("slip", script.replace("; ", "\n"))
+    check_all_or_nothing("run db slip -q --cache-pages 2", reads: ["scan db -q"])
+  })
+}
