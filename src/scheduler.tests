@@ -11,11 +11,11 @@ import ./trace { Trace }
 with Trace = Transcript {}, Fs, Disk, FileInfo, FileControl = FakeDisk.new()
 with Stdout, Console = FakeStdout.new()
 
-type Verb = begin | put | delete | get | commit | abort
+type Verb = begin | put | delete | get | undo | commit | abort
 data Line { worker: Text, verb: Verb, key: Text = "", value: Text = "" }
 
-// A batch's changes are kept aside until it commits.
-data Attempt { lines: List<Line> = [], changes: Map<Text, Text?> = Map() }
+// A batch's changes are kept aside, in order, until it commits.
+data Attempt { lines: List<Line> = [], changes: List<(Text, Text?)> = [] }
 
 type Until = free(key: Text) | ended(holder: Text) | now
 data Waiter { worker: Text, until: Until }
@@ -48,7 +48,7 @@ fn Model.of(lines: [Line]) -> Model {
 fn Model.committed(self) -> Map<Text, Text> { @states[@states.size - 1] }
 
 fn Model.holder(self, key: Str) -> Text? {
-  @open.keys().first_where(worker => @open[worker].changes.has(key))
+  @open.keys().first_where(worker => @open[worker].changes.any(change => change.0 == key))
 }
 
 fn Model.until(self, worker: Str) -> Until? {
@@ -103,7 +103,7 @@ fn Model.serve(edit self, line: Line) {
   var entries = @committed()
   if is_open {
     @open[worker].lines.push(line)
-    for changed, value in @open[worker].changes {
+    for (changed, value) in @open[worker].changes {
       if value is some(text) { entries[changed] = text } else { entries.swap_remove(changed) }
     }
   }
@@ -114,9 +114,13 @@ fn Model.serve(edit self, line: Line) {
     :begin if is_open => @refuse(line, "a batch is already open")
     :begin => @open[worker] = Attempt { lines: [line] }
     _ if not is_open => @refuse(line, "no batch is open")
-    :put => @open[worker].changes[key] = line.value
-    :delete if entries.has(key) => @open[worker].changes[key] = none
+    :put => @open[worker].changes.push((key, some(line.value)))
+    :delete if entries.has(key) => @open[worker].changes.push((key, none))
     :delete => @refuse(line, "there's no such key")
+    :undo => match @open[worker].changes.pop() {
+      some((changed, _)) => @output.push("{worker} took back {changed}")
+      none => @refuse(line, "there's nothing to take back")
+    }
     :abort => @end(worker, "rolled back")
     :commit => {
       @states.push(entries)
@@ -141,16 +145,18 @@ fn Model.end(edit self, worker: Str, how: Str) {
 fn random_lines(edit rng: Rng) -> List<Line> {
   workers = 2 + rng.below(15)
   keys = 1 + rng.below(2 * workers)
+  choices = 24 + [0, 4, 12][rng.below(3)]  // Scripts have no undos, a few or many.
   var lines = List<Line>(), begun = Set<Text>()
   for number in 0..rng.below(20 * workers) {
     (worker, key) = ("w{rng.below(workers)}", "k{rng.below(keys)}")
-    line = match if begun.has(worker) or rng.below(8) == 0 { rng.below(24) } else { 0 } {
+    line = match if begun.has(worker) or rng.below(8) == 0 { rng.below(choices) } else { 0 } {
       0 => Line { worker, verb: :begin }
       1..=3 => Line { worker, verb: :commit }
       4 => Line { worker, verb: :abort }
       5..=7 => Line { worker, verb: :get, key }
       8..=10 => Line { worker, verb: :delete, key }
-      else => Line { worker, verb: :put, key, value: "{number}{"-".repeat(rng.below(60))}" }
+      11..=23 => Line { worker, verb: :put, key, value: "{number}{"-".repeat(rng.below(60))}" }
+      else => Line { worker, verb: :undo }
     }
 
     if line.verb is :begin { begun.add(worker) }
@@ -206,9 +212,17 @@ test "a long run meets every kind of line, and agrees with the model" {
   var rng = random.new(1), lines = List<Line>()
   for _ in 0..10 { lines.append(random_lines(edit rng)) }
   model = compare_with_model(lines, edit rng)
-  for words in ["waits for", "goes on", "give way", "tries again", "left open", "no such key"] {
-    expect model.output.any(line => line.contains(words))
-  }
+  kinds = [
+    "waits for",
+    "goes on",
+    "give way",
+    "tries again",
+    "left open",
+    "no such key",
+    "took back",
+    "nothing to take back",
+  ]
+  for words in kinds { expect model.output.any(line => line.contains(words)) }
 }
 
 test "a crash after any record leaves the commits that the model had made by then" (seed: Int) {
