@@ -62,6 +62,8 @@ fn Scheduler.try_step(edit self, edit engine: Engine, worker: Str, request: Requ
     }
   }
 
+  is_undo = request is :undo and engine.batches.open.has(worker)
+  to_take_back = if is_undo { engine.batches.next_to_undo(worker) } else { none }
   runner.serve(edit engine, worker, request) catch Refusal(refusal) {
     if refusal is :held_by(holder) {
       key = request.key() else panic("only a step on a key can find it held")
@@ -74,7 +76,7 @@ fn Scheduler.try_step(edit self, edit engine: Engine, worker: Str, request: Requ
   }
 
   @backlogs[worker].advance()
-  if request is :undo { @waits.free_keys(worker) }
+  if to_take_back is some(change) { @waits.recheck_key(worker, change.key) }
   if request is :commit | :abort { @waits.end_batch(worker) }
 }
 

@@ -17,7 +17,7 @@ pub type Waits {
   numbers: Map<Text, Number> = Map(),               // by worker
   lines: Map<Text, Deque<Number>> = Map(),          // by key
   candidates: SortedSet<Number> = SortedSet.new(),  // the waits that may be over
-  blocked: Map<Text, List<Number>> = Map(),         // by the worker that holds their keys
+  blocked: Map<Text, Set<Number>> = Map(),          // by the worker that holds their keys
   giving_way: Map<Text, List<Number>> = Map(),      // by the worker whose batch they wait for
   shortcuts: Map<Number, Number> = Map(),           // see `further_in_chain`
   next_number: Number = 0,
@@ -53,9 +53,16 @@ pub fn Waits.end_batch(edit self, holder: Str) {
   for number in @giving_way.swap_remove(holder) else [] { _ = @candidates.add(number) }
 }
 
-// Call this after an undo or when a batch has given way, which frees keys but isn't its end.
+// Call this when a batch has given way, which frees its keys but doesn't count as its end.
 pub fn Waits.free_keys(edit self, holder: Str) {
-  for number in @blocked.swap_remove(holder) else [] { _ = @candidates.add(number) }
+  for number in @blocked.swap_remove(holder) else Set() { _ = @candidates.add(number) }
+}
+
+// Call this when a change has been taken back, which may have freed its key.
+pub fn Waits.recheck_key(edit self, holder: Str, key: Str) {
+  number = @lines.get(key)?.first() else return
+  if edit @blocked.get(holder) is some(numbers) { numbers.swap_remove(number) }
+  _ = @candidates.add(number)
 }
 
 // Ends and returns the earliest wait whose worker is ready.
@@ -67,7 +74,7 @@ pub fn Waits.pop_ready(edit self, batches: Batches) -> Wait? {
 
   while @candidates.pop_first() is some(number) {
     holder = @by_number[number].key_holder(batches) else return @remove(number)
-    @blocked.get_or_insert(holder, []).push(number)
+    @blocked.get_or_insert(holder, Set()).add(number)
   }
 
   none
