@@ -29,9 +29,16 @@ pub type Batches { pub readonly open: Map<Text, Batch>, owners: Map<Text, Owner>
     every at, change in batch.changes {
       @owners.get(change.key) is some(owner)
         and owner.worker == worker
-        and if owner.first_change is some(first) {
-          first <= at and batch.changes[first].key == change.key
-        }
+        and if owner.first_change is some(first) { first <= at }
+    }
+  }
+
+  // A key is held only for a change that's still in its batch.
+  claim every key, owner in @owners {
+    if owner.first_change is some(first) {
+      @open.get(owner.worker) is some(batch)
+        and first < batch.changes.size
+        and batch.changes[first].key == key
     }
   }
 
@@ -96,6 +103,7 @@ pub fn Batches.begin(edit self, worker: Str) {
 pub fn Batches.add_change(edit self, worker: Str, take change: Change) {
   require @open.has(worker) and @open[worker].undone == 0
   require @rival(worker, change.key) is none
+  claim (old @owners).has(change.key) or @owners[change.key].first_change is not none
 
   edit changes = @open[worker].changes
   _ = @owners.get_or_insert(change.key, Owner { worker, first_change: changes.size })
