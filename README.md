@@ -102,8 +102,9 @@ Each line is a step, and one that starts with `#` is a comment. If any line is w
 | Step | What it does |
 |-|-|
 | `WORKER begin` | Opens the worker's batch |
-| `WORKER put KEY VALUE`, `WORKER delete KEY` | Changes a key, and holds it until the batch ends. Meanwhile, others' steps on that key are refused, or with `--wait` they wait |
+| `WORKER put KEY VALUE`, `WORKER delete KEY` | Changes a key, and holds it until the batch ends or takes the change back. Meanwhile, others' steps on that key are refused, or with `--wait` they wait |
 | `WORKER get KEY` | Prints the worker's own value for the key, or else the committed one |
+| `WORKER undo` | Takes back the batch's newest `put` or `delete` that's left. The batch stays open |
 | `WORKER commit`, `WORKER abort` | Ends the batch. One that's still open at the end of the run is rolled back |
 | `flush` | Writes the log and every changed page, committed or not |
 | `checkpoint` | Flushes, and starts the log over |
@@ -112,6 +113,20 @@ Each line is a step, and one that starts with `#` is a comment. If any line is w
 
 One script can interleave many workers. Several scripts take turns, a step at a time, or in a
 shuffled order that `--seed N` repeats. A worker can appear in only one of them.
+
+## Taking back a change
+
+`ann undo` puts a key back to what it was just before Ann's newest change. It prints a rollback's
+trace for that one change, and then `ann took back r10`, even with `--quiet`. She can undo again, make
+more changes, commit or abort. It's refused if no batch is open, or there's nothing to take back.
+
+- **The key is free at once, unless the batch has an earlier change to it.** That change isn't
+  committed and may yet be rolled back, so it holds the key until it's taken back too or the batch ends.
+- **A later rollback,** also in recovery, counts and undoes only the changes that are left.
+- **With `--wait`,** an `undo` is set aside and repeated like any other step. Those who wait for a key
+  that it frees go on, but one who gave way to the batch still waits for its end.
+
+Trees from before `undo` still open. Before you go back to such a release, `recover` with this one.
 
 ## Waiting for a held key
 
@@ -172,6 +187,11 @@ Proved:
   A rollback undoes every remaining change once, newest first, by logging that value, and only then
   ends the batch. It never merges pages, and leaves the other batches as they were. No two open
   batches have changed the same key, which is checked on every change.
+- **Taking back.** An `undo` logs the old value of the batch's newest change, and drops just that
+  change from the batch. It never merges pages, and leaves the other batches as they were. The key
+  stays held if the batch has another change to it, and is freed otherwise. That it's freed isn't
+  claimed for a batch from a release without `undo`, which recovery ends before any step runs. When an
+  `undo` is refused is only tested.
 - **The original page** is chosen exactly when it's a leaf that covers the key and would stay within
   its capacity. Otherwise undo logs the page that the search found. That a leaf within its capacity
   fits in a page on disk is tested, and checked on every write.
@@ -204,8 +224,9 @@ Proved:
 
 Only tested:
 - That those steps add up: the whole tree stays sound, a rollback leaves the entries as if its batch
-  had never been, and after recovery the tree holds exactly the committed entries. src/model.tests
-  compares every read, rollback and recovery of random interleavings with a plain model, through
+  had never been, a change that was taken back is never committed, and after recovery the tree holds
+  exactly the committed entries. src/model.tests makes random interleavings, with undos among their
+  steps, and compares every read, rollback and recovery with a plain model, through
   crashes, torn writes, failed syncs, crashes during recovery, losses of the log's end and wrong
   page files. It uses pages of 256 to 65,536 bytes, and keys outside ASCII.
 - That a run with `--wait` ends with every step taken, who gives way, who goes on next, and that the
@@ -219,7 +240,7 @@ Only tested:
 - When pages merge, when the log starts over, and the order and the ends of a scan.
 - The files' format, the scripts, the trace and the commands. src/main.tests runs those under
   simulated kills and power cuts. The scripts in test/ kill the real program, and give it 400,000
-  reports.
+  reports and about as many undos.
 
 ## The code
 
