@@ -171,18 +171,23 @@ disk keeps what it has synced. That leaves three limits, so keep backups:
 
 ## What's proved, and what's tested
 
-Each proof is about one call that returns, and takes the pages as the cache gives them to it.
+Each proof is about one call that returns, so none says that a command ends. The proofs also take
+the pages as the cache gives them, and the records as they're read from the log.
+
+Two of the rules speak of the page file's *mark*. That's a note in the file, which names its tree and
+its checkpoint, and says whether any page has been written since.
 
 Proved:
 - **One page.** Its keys are in order and within its range. Changing one key leaves its other
   entries alone.
 - **The search.** It starts at the root, and leaves each branch by the child whose range has the key.
-  That it ends at a leaf that covers the key is checked on every call. A change goes to such a leaf,
-  once its value fits there. That a search of an undamaged tree never fails is only tested.
-- **Splits and merges.** Each is one record. Its pages have exactly the old entries and the old range
-  between them. If the parent gave the old pages their ranges, it gives the new ones theirs, and its
-  other links stay as they were. A new root links to both halves, and a merge frees the root only if
-  it had no other child. Keeping the list of free pages is only tested.
+  That it ends at a leaf that covers the key is checked on every call. A change goes to such a leaf.
+  That a search of an undamaged tree never fails is only tested.
+- **Splits and merges.** Each is logged as one record, whose pages have exactly the old entries and
+  the old range between them. If the parent gave the old pages their ranges, it gives the new ones
+  theirs, and its other links stay as they were. A new root links to both halves, and a merge frees
+  the root only if it had no other child. That the record's pages then reach the cache and the page
+  file is only tested, and so is keeping the list of free pages.
 - **Rollback.** Each change is logged and remembered with the value that the search found before it.
   A rollback undoes every remaining change once, newest first, by logging that value, and only then
   ends the batch. It never merges pages, and leaves the other batches as they were. No two open
@@ -193,8 +198,7 @@ Proved:
   claimed for a batch from a release without `undo`, which recovery ends before any step runs. When an
   `undo` is refused is only tested.
 - **The original page** is chosen exactly when it's a leaf that covers the key and would stay within
-  its capacity. Otherwise undo logs the page that the search found. That a leaf within its capacity
-  fits in a page on disk is tested, and checked on every write.
+  its capacity. Otherwise undo logs the page that the search found.
 - **Recovery** redoes every record once, in order, before it rolls anything back. A commit's record
   ends its batch, and no batch is open once the tree has been opened. Recovery is skipped only if the
   log has nothing to redo or undo, and it starts from the batches that the checkpoint saved.
@@ -203,16 +207,18 @@ Proved:
   the cached page that it names. A checkpoint writes every changed page in the cache and syncs the
   page file before it drops the old log, and it keeps the open batches. That a page is never written
   before its records are synced is checked on every write.
-- **The wrong page file** stops the tree from opening: one that's too short for the checkpoint's
-  pages, one whose mark names another tree or an earlier checkpoint, and one with no mark that lacks
-  a page which the log can't replace. That each tree gets and keeps its own id is only tested.
+- **The wrong page file** stops the tree from opening if it's too short for the checkpoint's pages,
+  if its mark names another tree or an earlier checkpoint, or if it has no mark and lacks a page which
+  the log can't replace. That each tree gets and keeps its own id is only tested. Copies of a tree
+  share its id, so one's page file can pass for another's.
 - **A page that's newer than the log** stops the tree from opening, unless the page isn't whole, or
   the file's mark says that none has been written since a checkpoint that the log reaches. That the
   mark and the pages' record numbers are kept true is only tested.
-- **Opening the tree.** `scan`, `get`, `tree` and `check` open it after taking a shared lock, and
-  only with a log that has nothing to redo or undo. Opening changes no file, except by a recovery
-  that they've found to be needed. They take an exclusive lock before that, as `run` and `recover`
-  do before they open the tree, but never ask to wait as long as a second for it at a time.
+- **Opening the tree.** `run` and `recover` take an exclusive lock first. The readers `scan`, `get`,
+  `tree` and `check` take a shared one, and read only a tree with nothing to redo or undo. While it
+  opens the tree, a reader changes files only to recover it, after taking the exclusive lock. It waits
+  for that lock less than a second at a time. That it tries to recover only a tree that needs it, and
+  gets to read in the end, is only tested.
 - **Waiting.** With `--wait`, no step is refused for a held key. A worker takes the steps that it was
   given in order, and none while it waits. It moves past a step only once that has been served or
   refused. One that waits for a key is chosen to go on only when no other batch holds it. That a run
@@ -233,6 +239,9 @@ Only tested:
   tree is as if the committed batches had been made one at a time. src/scheduler.tests compares random
   scripts' output and entries with a plain model, through crashes too. test/wait.sh sets aside 200,000
   steps, and has 200,000 workers wait for one key and 100,000 wait in a chain.
+- That a worker's `get` never shows another batch's uncommitted value.
+- That a `put`, or an undo that had to search, splits pages until its value fits. That a page fits
+  in its place on disk is also checked on every write.
 - That the cache, the page file and the log give back what was put in them.
 - That the locks are on the tree's folder and are held for long enough, that a reader writes nothing
   once the tree is open, and who waits for whom. src/sharing.tests runs readers whose output is
