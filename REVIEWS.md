@@ -67,3 +67,99 @@ README.md or NOTES.md names each of these, so they aren't counted as bugs. Each 
   smallest, 300,000 open batches, 4,000 workers crossing on two keys, and 5,000 scripts. None took 10 s.
 
 Power cuts, wrecked sectors and a full disk weren't tried.
+
+## 2027-01-09, at 40831b9: two more bugs, both of speed
+
+The code is as it was for the review above, so that review's two bugs are still open. They're worse
+than these two, which lose no data and give the right answer in the end.
+
+### 1. On the largest pages, 1.5 million unsorted reports take two minutes and 71 GB of writes
+
+    awk 'BEGIN { for (n = 0; n < 1500000; n++) {
+      if (n % 1000 == 0) print "ann begin"
+      printf "ann put r%07d Broken lamp on the corner of Mill Lane, by the school gate\n",
+        n * 618041 % 1500000
+      if (n % 1000 == 999) print "ann commit" } }' > reports.txt
+    tmp/main init db --page-size 65536
+    time tmp/main run db reports.txt --quiet
+
+- **Right answer:** seconds. The script has 114 MB, and the tree ends up at 129 MB, which fits in the
+  default cache. The same reports in key order take 6 s and write 0.7 GB.
+- **What it did:** it took 122 s, and 114 s on a second try, and wrote 71 GB (`wchar` in
+  /proc/PID/io). As one batch, it took 218 s and wrote 91 GB.
+- **It sets in as the tree grows.** 250,000 such reports take 1.3 s, 500,000 take 6 s, and a million
+  take 84 s. With the default page size, the 1.5 million take 30 s and write 8 GB.
+
+### 2. One long script beside many short ones takes ten times as long as running them apart
+
+    mkdir spool
+    for i in $(seq 50000); do printf "w$i begin\nw$i put k$i v\nw$i commit\n" > spool/$i; done
+    awk 'BEGIN { for (n = 0; n < 2000000; n++) {
+      if (n % 1000 == 0) print "ann begin"
+      print "ann put r" n, "Lamp"
+      if (n % 1000 == 999) print "ann commit" } }' > big.txt
+    tmp/main init db
+    time tmp/main run db big.txt spool/* --quiet
+
+- **Right answer:** about 10 s. No two scripts share a key, and as two runs, `spool/*` takes 6 s and
+  `big.txt` takes 5 s.
+- **What it did:** it took 107 s, and 109 s on a second try. 20,000 short scripts beside one of a
+  million lines take 26 s, so only a very large intake will notice.
+
+### For the owner to decide
+
+Each was seen. They follow from the ticket, or from what README.md or NOTES.md says, so they aren't
+counted as bugs.
+
+- **With `--wait`, a put that was reported as taken back can be committed.** On an empty tree, this
+  prints `ann can't delete x` and `ann took back a`. Then Ann gives way to Bob. On her second try the
+  `delete` works, so the same `undo` prints `ann took back x`, and `a Wrong` is committed. The exit
+  code is 1. The ticket has `undo` repeated, and also says that what's taken back is never committed.
+  Should a repeated `undo` be able to take back a different step? It works the other way too: if a
+  `delete` is refused only on the second try, its `undo` drops the good `put` before it.
+
+      ann begin
+      ann put a Wrong
+      ann delete x
+      ann undo
+      ann put b Tree
+      bob begin
+      bob put x Lamp
+      bob get b
+      ann get x
+      bob commit
+      ann commit
+
+- **A backup that's copied while a run starts can hold half a batch, and `check` passes.** On a tree
+  of a million reports, start `cp -r db backup`, and 20 ms later commit a batch that changes the first
+  key and the last. In five tries out of five, the backup had only the second change, and no command
+  warned. README.md says to keep backups, but not how. `flock -s db cp -r db backup` gave sound ones.
+- **A reader in a loop over a run's output hangs both.** With 10,000 commits in the script,
+  `tmp/main run db script | while read line; do tmp/main get db r0; done` was stuck until it was
+  killed, though it says after 10 s that it's waiting for the lock. It follows from the rule on
+  locks, but isn't among README.md's "three limits".
+- **Once a full disk has stopped a run, nothing can be read until there's room.** `get` has to recover
+  first, and exits with 3. With room again, every commit was there.
+- **One wrecked sector can take several acknowledged commits.** After four commits and a `crash`,
+  zeroing the log's last 512-byte sector lost all four. `scan --quiet` printed nothing, with exit code 0.
+- **With `--wait`, one update can silently overwrite another.** Two batches each `get n`, read 1 and
+  `put n 2`. Both commit, and the exit code is 0. Without `--wait`, the second `put` is refused.
+
+### Tried, with nothing found
+
+- About 9,000 power cuts, made by replaying the built program's recorded writes and syncs, with the
+  unsynced ones lost, torn or garbled, and the log's rename kept or lost. Some fell in recoveries.
+- About 8,400 runs and reads with a system call made to fail (full disk, I/O error, interrupt) or to
+  kill the program. Every acknowledged commit was kept, and no batch was kept in part.
+- The trace of 59,000 undone changes, against leaves rebuilt from the trace's own splits and merges.
+  Each used its original page just when it should, and all four reasons for a search came up.
+- 400 trees handed between this release and four earlier ones, crashed or clean, and back to the
+  release before `undo` after a `recover`.
+- 4,000 commands on one tree, 64 at a time, of which 787 were runs that crashed. Also two `init`s at
+  once, and SIGTERM, SIGINT and SIGHUP during a run.
+- Odd folder names, scripts from pipes and links, `init` over somebody's own `log` file, file modes,
+  and the largest numbers that the options take.
+- Recovery of a batch of 6 million changes, of 2 million open batches, and of a worker with a 50 MB
+  name. With `--wait`, a chain of 100,000 whose far end keeps moving, and 2,000 workers on 300 keys.
+
+The power cuts and the full disk were simulated. No real device or network file system was tried.
