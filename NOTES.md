@@ -26,6 +26,7 @@
     order of their commits.
 13. A change that was taken back is never committed, even after a crash, and the batch's other changes
     still commit together or not at all.
+14. A command never changes any tree but the one that it opened.
 
 ## Other rules
 - Keys are ordered by their bytes. A key is one word, and a value is the rest of its line, trimmed.
@@ -54,6 +55,7 @@
   that it has grown by 32 MiB (or by the size of the last checkpoint, if that's more). So `log` has
   most to show after a crash.
 - `compact` starts no checkpoint, and nor does any other split or merge.
+- `log` and `pages` can't be symbolic links, though their folder can.
 - A reader of a tree that needs no recovery opens neither file for writing.
 - A reader prints its recovery's trace once the recovery has ended or failed, and not as it goes.
 - Recovery, and the end of a run, roll back open batches in order of their workers' names. A run

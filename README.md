@@ -95,6 +95,12 @@ There are three limits:
 - **A recovery waits for a `log` that's still printing,** and so do the readers that need it. After a
   crash, save a long `log` to a file before you loop over it with other commands.
 
+## Moving or restoring a tree
+
+A command opens its folder once, before it waits for its turn, and finishes there whatever the name
+comes to mean. So you can repoint a link, or restore a backup by `mv db db.old; mv backup db`, at any
+time. A run that had `db` open makes all of its commits in `db.old`.
+
 ## Scripts
 
 Each line is a step, and one that starts with `#` is a comment. If any line is wrong, nothing runs.
@@ -219,6 +225,9 @@ Proved:
   opens the tree, a reader changes files only to recover it, after taking the exclusive lock. It waits
   for that lock less than a second at a time. That it tries to recover only a tree that needs it, and
   gets to read in the end, is only tested.
+- **One folder.** A command opens at most one folder to edit. Apart from making the folder for `init`,
+  it changes files only through a folder or a file that it has open. That it then works in just one
+  tree is only tested: src/replacing.tests replaces the folder before each file operation.
 - **Waiting.** With `--wait`, no step is refused for a held key. A worker takes the steps that it was
   given in order, and none while it waits. It moves past a step only once that has been served or
   refused. One that waits for a key is chosen to go on only when no other batch holds it. That a run

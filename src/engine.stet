@@ -13,7 +13,7 @@ import ./survey { Position, Summary }
 import ./trace { Trace }
 import ./tree
 import ./undo
-import ./wal { History, Logged, Wal }
+import ./wal { History, LogFile, Logged, Wal }
 
 pub const default_cache_pages = 4096
 const default_checkpoint_bytes = 32 << 20
@@ -41,25 +41,33 @@ pub type Engine {
   lock: io.Lock,
 }
 
-pub fn create(folder: Path, layout: Layout) {
-  io.make_folders(folder)
-  _lock = io.lock("{folder}/")
-  pager.create(folder, layout)
+// A command looks its folder's name up just once, since the name may come to mean another tree.
+pub fn open_folder(path: Path) -> io.Folder { io.Folder.open_to_edit("{path}/") }
+
+pub fn create(path: Path, layout: Layout) {
+  io.make_folders(path)
+  folder = open_folder(path)
+  lock = folder.lock()
+  _engine = open_locked(pager.create(folder, layout), lock, Settings {})
 }
 
 // Waits until no other Engine or Reader has the folder open, and recovers if that's needed.
-pub fn open(folder: Path, settings: Settings = Settings {}) -> Engine {
+pub fn open(path: Path, settings: Settings = Settings {}) -> Engine {
   claim if succeeds { result.batches.open.is_empty() and open_locked returned _ }
   claim before open_locked(_, _, _) { took_exclusive_lock() }
 
-  open_locked(folder, io.lock("{folder}/"), settings)
+  folder = open_folder(path)
+  lock = folder.lock()
+  open_locked(folder, lock, settings)
 }
 
 // Whether the latest lock that was asked for is an exclusive one, and was granted.
-spec fn took_exclusive_lock() -> Bool { last io.lock(_, _, is_shared) returned _ and not is_shared }
+spec fn took_exclusive_lock() -> Bool {
+  last io.Folder.lock(_, _, is_shared) returned _ and not is_shared
+}
 
 // The caller hands over the folder's exclusive lock.
-fn open_locked(folder: Path, take lock: io.Lock, settings: Settings) -> Engine {
+fn open_locked(take folder: io.Folder, take lock: io.Lock, settings: Settings) -> Engine {
   claim if succeeds { result.batches.open.is_empty() }
 
   // Recovery is skipped only if the log has nothing to redo or undo, and it starts from the batches
@@ -87,7 +95,10 @@ fn open_locked(folder: Path, take lock: io.Lock, settings: Settings) -> Engine {
 }
 
 // Recovers if that's needed, and closes the tree again.
-pub fn recover(folder: Path, settings: Settings = Settings {}) { _engine = open(folder, settings) }
+pub fn recover(path: Path, settings: Settings = Settings {}) { _engine = open(path, settings) }
+
+// Closes the tree, and gives up its lock.
+fn Engine.into_folder(take self) -> io.Folder { (take @pager).into_folder() }
 
 // Repeats all that was logged, committed or not, so that each page is as it was at the crash. Then
 // the batches that are still open can be rolled back in the usual way.

@@ -207,7 +207,7 @@ test "the log starts over at its limit, or at the size of its checkpoint if that
   }
 
   engine.commit("ann")
-  expect wal.open("db/log").1.records.size < 1000
+  expect wal.open(open_folder("db")).1.records.size < 1000
 }
 
 // Drops the engine, with its cache and its unsynced log.
@@ -273,7 +273,7 @@ test "a torn end is dropped even if nothing else is left to recover" {
   io.open_to_write("db/log").add("torn")
   _ = open("db")
   expect Trace.lines.any(line => line.contains("unfinished write of 4 bytes"))
-  expect wal.open("db/log").1.torn_size == 0
+  expect wal.open(open_folder("db")).1.torn_size == 0
 }
 
 test "recovery undoes entries that a flush or a checkpoint has put in the page file" {

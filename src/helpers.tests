@@ -1,5 +1,9 @@
 // What the tests of several modules share.
+import io
 import ./trace { Event, Trace }
+
+// The working folder, for tests of the modules below the engine.
+pub fn here() -> io.Folder { io.Folder.open_to_edit(".") }
 
 pub shared type Transcript { pub lines: List<Text> = [] }
 

@@ -1,8 +1,6 @@
 // Prints the tree's pages and the log's records for people to read.
-import io
 import ./engine { Reader }
 import ./page { Page }
-import ./pager
 import ./survey { Summary }
 import ./wal
 
@@ -32,9 +30,10 @@ pub fn print_summary(summary: Summary) {
 }
 
 // Shows what recovery would find, without recovering.
-pub fn print_log(folder: Path) {
-  _lock = io.lock("{folder}/", shared: true)
-  (_, history) = wal.open(pager.log_path(folder))
+pub fn print_log(path: Path) {
+  folder = engine.open_folder(path)
+  _lock = folder.lock(shared: true)
+  (_, history) = wal.open(folder)
   Console.print("{history.checkpoint_lsn}: checkpoint")
   for worker, batch in history.checkpoint.batches.open {
     Console.print("  {worker} is open, with {batch.left_to_undo().with_noun("change", "changes")}")

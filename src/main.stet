@@ -139,11 +139,23 @@ fn run_scripts(folder: Path, files: [cli.FileOrDash], options: RunOptions) -> Ex
 }
 
 fn execute(command: Command, is_quiet: Bool) -> Exit {
+  // A command opens one folder. Apart from making that, it changes files only through what's open.
+  claim io.Folder.open_to_edit.calls.size <= 1
+  claim never uses files except [
+    files.read,
+    io.make_folders,
+    io.Folder.open_to_edit,
+    io.Folder.lock,
+    io.Folder.save,
+    io.Folder.open_to_write,
+    io.File.add,
+    io.File.write_at,
+    io.File.resize,
+    io.File.sync,
+  ]
+
   match command {
-    :init(folder, options) => {
-      engine.create(folder.path(), Layout { page_size: options.page_size })
-      engine.recover(folder.path())
-    }
+    :init(folder, options) => engine.create(folder.path(), Layout { page_size: options.page_size })
     :run(folder, files, options) => return run_scripts(folder.path(), files, options)
     :recover(folder, options) => {
       engine.recover(folder.path(), Settings { crash_after: options.crash_after })

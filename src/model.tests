@@ -60,7 +60,7 @@ type Trial {
 }
 
 fn Trial.new(seed: Int, page_size: PageSize = 256) -> Trial {
-  engine.create("db", Layout { page_size })
+  _ = pager.create(io.Folder.open_or_create("db"), Layout { page_size })
   Trial { rng: random.new(seed), page_size }
 }
 

@@ -8,6 +8,8 @@ import ./page { Layout, Page, PageId, header_id }
 import ./record { TreeId }
 import ./wal { History, Lsn }
 
+const file_name = "pages"
+
 // The header has the start of its page, and the mark follows it.
 pub const mark_offset = 128
 const mark_space = 64
@@ -27,23 +29,26 @@ pub type PageFile {
   is_unsettled: Bool = false,
 }
 
+pub fn exists(folder: io.Folder) -> Bool { folder.exists(file_name) }
+
 // The caller has to apply the history's records before it reads a page.
-pub fn open(path: Path, history: History) -> PageFile {
+pub fn open(folder: io.Folder, history: History) -> PageFile {
   // Nothing is changed or read for the caller until the file has passed the check.
   claim before PageFile.cut_new_pages(_, _) { PageFile.check_against(_, history) returned _ }
   claim if succeeds { PageFile.check_against(_, history) returned _ }
 
   // Only a tree that has never been recovered has no page file yet.
-  pages = checked(io.open_to_write(path, create: history.checkpoint.page_count == 0), history)
+  file = folder.open_to_write(file_name, create: history.checkpoint.page_count == 0)
+  pages = checked(file, history)
   pages.cut_new_pages(history)
   pages
 }
 
 // Opens the file so that it can't be written, which is all that a clean log calls for.
-pub fn open_to_read(path: Path, history: History) -> PageFile {
+pub fn open_to_read(folder: io.Folder, history: History) -> PageFile {
   require history.is_clean()
 
-  pages = checked(io.open(path), history)
+  pages = checked(folder.open(file_name), history)
   if pages.page_count() > history.checkpoint.page_count { fail Damage.stale_log }
   pages
 }

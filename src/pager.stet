@@ -9,7 +9,7 @@ import ./node { Node }
 import ./page { Branch, Header, Layout, Page, PageId, header_id }
 import ./page_file { PageFile, Stored }
 import ./record { Checkpoint, Image, Record, Write }
-import ./wal { History, Lsn, Wal }
+import ./wal { History, LogFile, Lsn, Wal }
 
 pub type CachePages = Int where it >= 1
 pub type RecordCount = Int where it >= 1
@@ -30,48 +30,58 @@ pub type Pager {
 }
   claim lru.is_well_formed(@cache)
 
-pub fn log_path(folder: Path) -> Path { "{folder}/log" }
-fn pages_path(folder: Path) -> Path { "{folder}/pages" }
+// Saves the log of an empty tree, and hands the folder back. Its first recovery makes the page
+// file.
+pub fn create(take folder: io.Folder, layout: Layout) -> io.Folder {
+  if has_tree(folder) {
+    fail io.Error { path: folder.name.trim_suffix("/"), reason: :exists }
+  }
 
-// Saves the log of an empty tree. Its first recovery makes the page file.
-pub fn create(folder: Path, layout: Layout) {
-  if has_tree(folder) { fail io.error(folder, :exists) }
   tree_id = u64(clock.random_id(Int.max_value()))
   checkpoint = Checkpoint { layout, page_count: 0, batches: Batches.new(), tree_id }
-  var log = Wal.new(log_path(folder), checkpoint)
+  var log = Wal.new(folder, checkpoint)
   header = Image { id: header_id, page: :header(Header { root: 1, page_count: 2 }) }
   _ = log.append(:action(:create, [header, Image { id: 1, page: :leaf(Frozen.of(Node.new())) }]))
   log.sync()
+  log.into_folder()
 }
 
 // A log that has never been recovered doesn't count. A `create` that was cut short left it, and a
 // power cut could still take it away.
-fn has_tree(folder: Path) -> Bool {
-  if io.exists(pages_path(folder)) { return true }
-  if not io.exists(log_path(folder)) { return false }
-  (_, history) = wal.open(log_path(folder))
+fn has_tree(folder: io.Folder) -> Bool {
+  if page_file.exists(folder) { return true }
+  if not wal.exists(folder) { return false }
+  (_, history) = wal.open(folder)
   history.checkpoint.page_count > 0
 }
 
 // The caller has to apply the history's records before it reads a page.
-pub fn open(folder: Path, cache_pages: CachePages) -> (Pager, History) {
+pub fn open(take folder: io.Folder, cache_pages: CachePages) -> (Pager, History) {
   claim if succeeds {
     any page_file.open(_, history) returned _ { history == result.1 }
   }
 
-  (log, history) = wal.open(log_path(folder))
-  (Pager.new(log, page_file.open(pages_path(folder), history), cache_pages), history)
+  (log, history) = wal.open(folder)
+  file = page_file.open(folder, history)
+  (Pager.new(Wal.resume(folder, log), file, cache_pages), history)
 }
 
-// Returns a pager that's only for reading, or none if the log has something to recover.
-pub fn open_if_clean(folder: Path, cache_pages: CachePages) -> Pager? {
-  (log, history) = try wal.open_if_clean(log_path(folder))
-  Pager.new(log, page_file.open_to_read(pages_path(folder), history), cache_pages)
+// Returns a pager that's only for reading. It takes a log that has nothing to recover.
+pub fn open_to_read(
+  take folder: io.Folder,
+  take log: LogFile,
+  history: History,
+  cache_pages: CachePages,
+) -> Pager {
+  file = page_file.open_to_read(folder, history)
+  Pager.new(Wal.resume(folder, log), file, cache_pages)
 }
 
 fn Pager.new(take log: Wal, take file: PageFile, cache_pages: CachePages) -> Pager {
   Pager { layout: file.layout, wal: log, file, cache: Lru.new(cache_pages, max_weight: 0) }
 }
+
+pub fn Pager.into_folder(take self) -> io.Folder { (take @wal).into_folder() }
 
 pub fn Pager.page(edit self, id: PageId) -> Page { @cached(id).page }
 

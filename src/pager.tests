@@ -2,12 +2,13 @@ import bytes
 import system { FakeDisk }
 import ./batches { Change }
 import ./frame { Frame }
+import ./helpers { here }
 import ./page { Leaf }
 
 with Fs, Disk, FileInfo, FileControl = FakeDisk.new()
 
 fn reopened(cache_pages: CachePages = 8) -> Pager {
-  var (pager, history) = open(".", cache_pages)
+  var (pager, history) = open(here(), cache_pages)
   for logged in history.records { pager.apply(logged.lsn, logged.record) }
   pager
 }
@@ -19,7 +20,7 @@ fn Pager.leaf(edit self, id: PageId) -> Frozen<Leaf> {
 
 // Returns a pager that has changed a key since its checkpoint.
 fn with_one_update(cache_pages: CachePages = 8) -> Pager {
-  create(".", Layout { page_size: 256 })
+  _ = create(here(), Layout { page_size: 256 })
   var pager = reopened(cache_pages)
   pager.checkpoint(Batches.new())
   _ = pager.log(:update("ann", Change { key: "a", before: none, page: 1 }, "report"))
@@ -52,18 +53,18 @@ test "a page that's damaged, misplaced or missing is reported" {
   expect pager.page(1) fails Damage.page(1)
 
   io.save("pages", header)
-  expect open(".", 8) fails Damage.short_pages
+  expect open(here(), 8) fails Damage.short_pages
 }
 
 test "a tree isn't created over another, even one that has lost a file" {
   _ = with_one_update()
   if each(none, some("log"), some("pages")) is some(name) { io.remove("./{name}") }
-  expect create(".", Layout { page_size: 256 }) fails io.Error { reason: :exists, .. }
+  expect create(here(), Layout { page_size: 256 }) fails io.Error { reason: :exists, .. }
 }
 
 test "a creation that was cut short can be done again" {
-  create(".", Layout { page_size: 256 })
-  create(".", Layout { page_size: 512 })
+  _ = create(here(), Layout { page_size: 256 })
+  _ = create(here(), Layout { page_size: 512 })
   expect reopened().layout.page_size == 512
 }
 
@@ -71,7 +72,7 @@ test "pages that the log couldn't bring back aren't cut off" {
   var pager = with_one_update()
   pager.flush()
   io.open_to_write("pages").add("a page that the log knows nothing of")
-  expect open(".", 8) fails Damage.stale_log
+  expect open(here(), 8) fails Damage.stale_log
   expect io.read("pages").ends_with("nothing of")
 }
 
@@ -85,10 +86,10 @@ test "a log that has lost just the last record of a page is reported, even if th
     io.open_to_write("pages").write_at(page_file.mark_offset, "torn")
   }
 
-  expect open(".", 8) succeeds
+  expect open(here(), 8) succeeds
 
   io.save("log", older_log)
-  expect open(".", 8) fails Damage.stale_log
+  expect open(here(), 8) fails Damage.stale_log
 }
 
 test "a power cut can't keep an evicted page, and lose the mark that has it checked" {
@@ -97,7 +98,7 @@ test "a power cut can't keep an evicted page, and lose the mark that has it chec
   _ = pager.header()
   Disk.restart(each(0..20))
   io.save("log", older_log)
-  if io.read("pages").contains("report") { expect open(".", 8) fails Damage.stale_log }
+  if io.read("pages").contains("report") { expect open(here(), 8) fails Damage.stale_log }
 }
 
 test "a power cut that tears both the mark and a page is recovered from" {
@@ -134,5 +135,5 @@ test "opening a tree that stopped cleanly reads none of its pages" {
   pager.checkpoint(Batches.new())
   ahead = Stored { page: pager.page(1), lsn: 1000 }
   io.open_to_write("pages").write_at(256, page_file.encode(1, ahead))
-  expect open(".", 8) succeeds
+  expect open(here(), 8) succeeds
 }

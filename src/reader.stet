@@ -7,50 +7,55 @@ const recheck_interval = 50ms
 pub type Reader { engine: Engine }
 
 // Waits until no Engine has the folder open, and recovers if the last one didn't finish.
-pub fn open_to_read(folder: Path) -> Reader {
-  claim if succeeds { read_if_clean returned some(_) }
+pub fn open_to_read(path: Path) -> Reader {
+  // The log has nothing to redo or undo, and the page file goes with it.
+  claim if succeeds {
+    any lock_if_clean(_) returned some((_, _, found)) {
+      any PageFile.check_against(_, history) returned _ { identical(history, found) }
+    }
+  }
 
   // It changes the files only by a recovery that it has found a need for, under the exclusive lock.
-  claim never uses files except [files.read, io.lock, open_locked]
-  claim before open_locked(_, _, _) { read_if_clean returned none and took_exclusive_lock() }
+  claim never uses files except [files.read, open_folder, io.Folder.lock, open_locked]
+  claim before open_locked(_, _, _) { lock_if_clean returned none and took_exclusive_lock() }
 
   // It never waits long for a lock that another reader could be keeping from it.
-  claim before io.lock(_, wait, is_shared) { is_shared or wait < 1s }
+  claim before io.Folder.lock(_, wait, is_shared) { is_shared or wait < 1s }
 
-  var waited = 0s
+  var folder = open_folder(path), waited = 0s
   loop {
-    if read_if_clean(folder) is some(reader) { return reader }
+    if take lock_if_clean(folder) is some((lock, log, history)) {
+      pages = pager.open_to_read(folder, log, history, default_cache_pages)
+      return Reader { engine: Engine { pager: pages, batches: Batches.new(), lock } }
+    }
 
     // This wait has to be short. Another command may recover the tree meanwhile, and its readers
     // then keep the shared lock for as long as they like.
-    lock = io.lock("{folder}/", recheck_interval) catch io.Error { reason: :busy, .. } {
+    lock = folder.lock(recheck_interval) catch io.Error { reason: :busy, .. } {
       waited += recheck_interval
-      if waited == 10s { report_long_wait("{folder}/") }
+      if waited == 10s { report_long_wait("{path}/") }
       continue
     }
 
     // A run may come and crash as soon as this lock is dropped, so the log is looked at again.
-    _engine = open_locked(folder, lock, Settings {})
+    folder = open_locked(folder, lock, Settings {}).into_folder()
   }
 }
 
-// Returns none if the tree needs recovery.
-fn read_if_clean(folder: Path) -> Reader? {
-  // The log has nothing to redo or undo, and the page file goes with it.
-  claim if succeeds and result is not none {
-    any wal.open(_, _) returned (_, found) {
-      found.records.is_empty()
-        and found.checkpoint.batches.open.is_empty()
-        and any PageFile.check_against(_, history) returned _ { identical(history, found) }
-    }
+// Returns the shared lock and the log, or none if the tree needs recovery.
+fn lock_if_clean(folder: io.Folder) -> (io.Lock, LogFile, History)? {
+  claim if succeeds and result is some((_, _, history)) {
+    history.records.is_empty()
+      and history.checkpoint.batches.open.is_empty()
+      and any wal.open(_, _) returned (_, found) { identical(history, found) }
   }
 
-  claim before io.lock(_, _, is_shared) { is_shared }
-  claim before pager.open_if_clean(_, _) { io.lock returned _ }
+  claim before io.Folder.lock(_, _, is_shared) { is_shared }
+  claim before wal.open_if_clean(_) { io.Folder.lock returned _ }
 
-  lock = io.lock("{folder}/", shared: true)
-  pages = try pager.open_if_clean(folder, default_cache_pages)
-  Reader { engine: Engine { pager: pages, batches: Batches.new(), lock } }
+  lock = folder.lock(shared: true)
+  (log, history) = try wal.open_if_clean(folder)
+  (lock, log, history)
 }
 
 // Says what `io.lock` does after 10 s, which it leaves out if the wait has a limit.

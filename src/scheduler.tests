@@ -178,7 +178,6 @@ fn run_lines(lines: [Line], edit rng: Rng, crash_after: RecordCount? = none) -> 
   }
 
   engine.create("db", Layout { page_size: 256 })
-  engine.recover("db")
   var store = engine.open("db", engine.Settings { cache_pages: 2 + rng.below(8), crash_after })
   scripts = [Script { name: "random", text }]
   run(edit store, script.schedule(scripts, none))

@@ -1,15 +1,15 @@
 import random
 import system { FakeDisk }
 import ./batches { Change }
-import ./helpers { Transcript }
+import ./helpers { Transcript, here }
 import ./page { Layout }
 import ./survey { Summary }
 
 with Trace = Transcript {}, Fs, Disk, FileInfo, FileControl = FakeDisk.new()
 
 fn empty_tree() -> Pager {
-  pager.create(".", Layout { page_size: 256 })
-  var (pages, history) = pager.open(".", 1000)
+  _ = pager.create(here(), Layout { page_size: 256 })
+  var (pages, history) = pager.open(here(), 1000)
   for logged in history.records { pages.apply(logged.lsn, logged.record) }
   pages
 }

@@ -50,8 +50,10 @@ pub fn History.imaged_pages(self) -> Set<PageId> {
 // bytes that read back though their sync failed, so its whole frames are `unsaved` until copied.
 type Storage = unsaved(frames: List<u8>) | saved(io.File)
 
+const file_name = "log"
+
 pub type Wal {
-  path: Path,
+  folder: io.Folder,
   storage: Storage = :unsaved([]),
   buffer: List<u8> = [],  // the records of the next frame
   buffer_lsn: Lsn = 1,    // the number of the first of those
@@ -62,30 +64,41 @@ pub type Wal {
 }
 
 // Returns a log that has no file until its first sync.
-pub fn Wal.new(path: Path, take checkpoint: Checkpoint) -> Wal {
-  var wal = Wal { path }
+pub fn Wal.new(take folder: io.Folder, take checkpoint: Checkpoint) -> Wal {
+  var wal = Wal { folder }
   wal.start_over(checkpoint)
   wal
 }
+
+// What it takes to go on with a log that has been read.
+pub type LogFile { frames: List<u8>, next_lsn: Lsn }
+
+pub fn Wal.resume(take folder: io.Folder, take found: LogFile) -> Wal {
+  LogFile { frames, next_lsn } = take found
+  Wal { folder, storage: :unsaved(frames), buffer_lsn: next_lsn, next_lsn }
+}
+
+pub fn Wal.into_folder(take self) -> io.Folder { take @folder }
+
+pub fn exists(folder: io.Folder) -> Bool { folder.exists(file_name) }
 
 // A clean log is one checkpoint with no batches, which takes far less than this.
 const max_clean_size = 1024
 
 // Returns none if there's something to recover. That's quick to ask, however long the log is.
-pub fn open_if_clean(path: Path) -> (Wal, History)? {
-  (log, history) = open(path, max_clean_size) catch io.Error { reason: :too_large, .. } {
+pub fn open_if_clean(folder: io.Folder) -> (LogFile, History)? {
+  (log, history) = open(folder, max_clean_size) catch io.Error { reason: :too_large, .. } {
     return none
   }
 
   if history.is_clean() { (log, history) } else { none }
 }
 
-pub fn open(path: Path, max_size: Int = system.no_limit) -> (Wal, History) {
-  var stored = io.read(path, max_size)
+pub fn open(folder: io.Folder, max_size: Int = system.no_limit) -> (LogFile, History) {
+  var stored = folder.read(file_name, max_size)
   history = parse(stored)
   stored.truncate(stored.size - history.torn_size)
-  next_lsn = history.next_lsn()
-  (Wal { path, storage: :unsaved(stored), buffer_lsn: next_lsn, next_lsn }, history)
+  (LogFile { frames: stored, next_lsn: history.next_lsn() }, history)
 }
 
 // Adds a record in memory. A crash loses it unless it has been synced.
@@ -112,7 +125,9 @@ pub fn Wal.start_over(edit self, take checkpoint: Checkpoint) {
 pub fn Wal.sync(edit self) {
   claim @next_lsn == old @next_lsn
   claim if succeeds { @synced_below == @next_lsn }
-  claim if @synced_below != old @synced_below { io.File.sync returned _ or io.save returned _ }
+  claim if @synced_below != old @synced_below {
+    io.File.sync returned _ or io.Folder.save returned _
+  }
 
   // What's synced ends with a frame of the records that were waiting.
   claim before Frame.encode(unwritten) {
@@ -123,7 +138,9 @@ pub fn Wal.sync(edit self) {
     any io.File.add(_, written) returned _ { ends_with_frame(written) }
   }
 
-  claim before io.save(_, written, is_durable) { is_durable and ends_with_frame(written) }
+  claim before io.Folder.save(_, _, written, _, is_durable) {
+    is_durable and ends_with_frame(written)
+  }
 
   if @synced_below == @next_lsn { return }
   framed = Frame { stamp: @buffer_lsn, payload: @buffer }.encode()
@@ -133,8 +150,8 @@ pub fn Wal.sync(edit self) {
       file.sync()
     }
     :unsaved(frames) => {
-      io.save(@path, frames + framed)
-      @storage = :saved(io.open_to_write(@path))
+      @folder.save(file_name, frames + framed)
+      @storage = :saved(@folder.open_to_write(file_name))
     }
   }
 

@@ -1,5 +1,6 @@
 import system { FakeDisk }
 import ./batches { Batches }
+import ./helpers { here }
 import ./page { Layout }
 
 with Fs, Disk, FileInfo, FileControl = FakeDisk.new()
@@ -9,7 +10,7 @@ fn empty_checkpoint() -> Checkpoint {
 }
 
 fn synced_log(workers: [Str]) -> Wal {
-  var wal = Wal.new("log", empty_checkpoint())
+  var wal = Wal.new(here(), empty_checkpoint())
   wal.sync()
   for worker in workers { add_synced(edit wal, worker) }
   wal
@@ -21,7 +22,7 @@ fn add_synced(edit wal: Wal, worker: Str) {
 }
 
 fn saved_records() -> List<(Int, Record)> {
-  open("log").1.records.map(logged => (Int(logged.lsn), logged.record))
+  open(here()).1.records.map(logged => (Int(logged.lsn), logged.record))
 }
 
 test "only what was synced is in the log after a power cut" {
@@ -36,7 +37,7 @@ test "a torn end is dropped, and the log goes on from its last whole frame" {
   stored = io.read("log")
   io.save("log", stored[..stored.size - each(1..25)])
 
-  var wal = open("log").0
+  var wal = Wal.resume(here(), open(here()).0)
   add_synced(edit wal, "cy")
   expect saved_records() == [(2, :begin("ann")), (3, :begin("cy"))]
 }
@@ -73,9 +74,9 @@ test "a log counts as clean exactly when it has nothing to recover, whatever its
   name = "a".repeat(each(1, 2 * max_clean_size))
   (has_batch, has_record, is_torn) = (each(false, true), each(false, true), each(false, true))
   if has_batch { checkpoint.batches.begin(name) }
-  var wal = Wal.new("log", checkpoint)
+  var wal = Wal.new(here(), checkpoint)
   wal.sync()
   if has_record { add_synced(edit wal, name) }
   if is_torn { io.open_to_write("log").add(name) }
-  expect (open_if_clean("log") is none) == (has_batch or has_record or is_torn)
+  expect (open_if_clean(here()) is none) == (has_batch or has_record or is_torn)
 }
