@@ -268,6 +268,34 @@ test "compact starts no checkpoint, however much it logs" {
   expect engine.pager.wal.growth > engine.pager.wal.checkpoint_size
 }
 
+// Moves the two files, and leaves their folder where it is.
+fn move_files(from: Path, to: Path) {
+  io.make_folders(to)
+  for name in ["log", "pages"] { io.rename("{from}/{name}", "{to}/{name}") }
+}
+
+test "once its files are moved out, an engine keeps its commits in them, and saves no new log" {
+  create("backup", Layout { page_size: 256 })
+  backup = (io.read("backup/log"), io.read("backup/pages"))
+  var engine = empty_engine()
+  (has_saved_log, is_restored) = (each(false, true), each(false, true))
+  if has_saved_log { engine.save("ann", "a") }
+
+  move_files("db", "old")
+  if is_restored { move_files("backup", "db") }
+  if has_saved_log { engine.save("ann", "b") } else { engine.start("ann", "b") }
+  expect engine.checkpoint() fails io.Error { reason: :changed, .. }
+
+  if is_restored {
+    expect (io.read("db/log"), io.read("db/pages")) == backup
+  } else {
+    expect io.list_names("db").is_empty()
+  }
+
+  engine = open("old")
+  expect engine.leaves() == if has_saved_log { "1:ab" } else { "1:" }
+}
+
 test "a torn end is dropped even if nothing else is left to recover" {
   crash(empty_engine())
   io.open_to_write("db/log").add("torn")

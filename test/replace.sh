@@ -1,5 +1,5 @@
 #!/bin/sh
-# Puts another tree in the place of a run's folder, just after the run's first commit.
+# Puts another tree in the place of a run's own, just after the run's first commit.
 set -eu
 
 awk 'BEGIN {
@@ -11,7 +11,8 @@ awk 'BEGIN {
 }' > script
 mkfifo pipe
 
-# Takes the run's folder, the command that replaces it, and where the two trees are afterward.
+# Takes the run's folder, the command that replaces it, where the two trees are afterward, and the
+# run's exit code.
 replace() {
   rm -rf mon tue current mon.old
   "$PROGRAM" init mon
@@ -24,12 +25,15 @@ replace() {
   "$PROGRAM" run "$1" script -q > pipe &
   run=$!
   { grep -q committed; sh -c "$2"; cat; } < pipe > out
-  wait "$run"
+  code=0
+  wait "$run" || code=$?
+  test "$code" = "$5"
 
   cat "$4/log" "$4/pages" | cmp - before
   test "$("$PROGRAM" scan "$4")" = 't1 Tuesday'
   "$PROGRAM" check "$3" | grep -q '^20,000 entries'
 }
 
-replace current 'ln -sfn tue current' mon tue
-replace mon 'mv mon mon.old; mv tue mon' mon.old mon
+replace current 'ln -sfn tue current' mon tue 0
+replace mon 'mv mon mon.old; mv tue mon' mon.old mon 0
+replace mon 'mkdir mon.old; mv mon/* mon.old; mv tue/* mon' mon.old mon 3
