@@ -101,6 +101,16 @@ A command opens its folder once, before it waits for its turn, and finishes ther
 comes to mean. So you can repoint a link, or restore a backup by `mv db db.old; mv backup db`, at any
 time. A run that had `db` open makes all of its commits in `db.old`.
 
+If you move the two files and not their folder, a run stops with exit code 3 when it next has to save
+its log, and those files keep every commit that it acknowledged. That has two limits:
+
+- **Moving the files isn't safe just as a command opens them or saves a new log.** In that instant, it
+  can overwrite a log that you move in, and ruin both trees.
+- **Copying isn't moving.** Don't copy over the files of a tree that's in use, as `cp backup/* db` does.
+  And a `mv` to another disk is a copy, which lacks what the run commits afterward.
+
+To do those safely, wait for the tree's lock, as in `flock db cp backup/* db`.
+
 ## Scripts
 
 Each line is a step, and one that starts with `#` is a comment. If any line is wrong, nothing runs.

@@ -1,6 +1,7 @@
 // The write-ahead log. Each sync adds one frame, which is stamped with its first record's number.
 // So a crash can tear only the last frame, and a bad frame with a good one after it is damage.
 import bytes
+import file_details
 import io
 import system
 import ./damage { Damage }
@@ -48,13 +49,14 @@ pub fn History.imaged_pages(self) -> Set<PageId> {
 
 // A run adds only to a file that it has saved itself. An earlier run's may have a torn end, or
 // bytes that read back though their sync failed, so its whole frames are `unsaved` until copied.
-type Storage = unsaved(frames: List<u8>) | saved(io.File)
+// `replaces` is the file that the next sync may replace, or none for a new tree.
+type Storage = unsaved(frames: List<u8>, replaces: io.File?) | saved(io.File)
 
 const file_name = "log"
 
 pub type Wal {
   folder: io.Folder,
-  storage: Storage = :unsaved([]),
+  storage: Storage = :unsaved([], none),
   buffer: List<u8> = [],  // the records of the next frame
   buffer_lsn: Lsn = 1,    // the number of the first of those
   pub readonly next_lsn: Lsn = 1,
@@ -71,11 +73,11 @@ pub fn Wal.new(take folder: io.Folder, take checkpoint: Checkpoint) -> Wal {
 }
 
 // What it takes to go on with a log that has been read.
-pub type LogFile { frames: List<u8>, next_lsn: Lsn }
+pub type LogFile { file: io.File, frames: List<u8>, next_lsn: Lsn }
 
 pub fn Wal.resume(take folder: io.Folder, take found: LogFile) -> Wal {
-  LogFile { frames, next_lsn } = take found
-  Wal { folder, storage: :unsaved(frames), buffer_lsn: next_lsn, next_lsn }
+  LogFile { file, frames, next_lsn } = take found
+  Wal { folder, storage: :unsaved(frames, file), buffer_lsn: next_lsn, next_lsn }
 }
 
 pub fn Wal.into_folder(take self) -> io.Folder { take @folder }
@@ -95,10 +97,11 @@ pub fn open_if_clean(folder: io.Folder) -> (LogFile, History)? {
 }
 
 pub fn open(folder: io.Folder, max_size: Int = system.no_limit) -> (LogFile, History) {
-  var stored = folder.read(file_name, max_size)
+  file = folder.open(file_name)
+  var stored = file.read_all(max_size)
   history = parse(stored)
   stored.truncate(stored.size - history.torn_size)
-  (LogFile { frames: stored, next_lsn: history.next_lsn() }, history)
+  (LogFile { file, frames: stored, next_lsn: history.next_lsn() }, history)
 }
 
 // Adds a record in memory. A crash loses it unless it has been synced.
@@ -114,7 +117,11 @@ pub fn Wal.append(edit self, record: Record) -> Lsn {
 
 // Drops every record. The next sync replaces the file, all at once.
 pub fn Wal.start_over(edit self, take checkpoint: Checkpoint) {
-  @storage = :unsaved([])
+  @storage = match replace(edit @storage, :unsaved([], none)) {
+    :unsaved(_, file) => :unsaved([], file)
+    :saved(file) => :unsaved([], file)
+  }
+
   @buffer = bytes.encode(Record.checkpoint(checkpoint))
   @buffer_lsn = @next_lsn
   @next_lsn += 1
@@ -149,15 +156,26 @@ pub fn Wal.sync(edit self) {
       file.add(framed)
       file.sync()
     }
-    :unsaved(frames) => {
+    :unsaved(frames, replaces) => {
+      if replaces is some(file) { check_in_place(@folder, file) }
       @folder.save(file_name, frames + framed)
-      @storage = :saved(@folder.open_to_write(file_name))
+      @storage = :saved(@folder.open_to_write(file_name, create: false))
     }
   }
 
   @buffer.clear()
   @buffer_lsn = @next_lsn
   @synced_below = @next_lsn
+}
+
+// Fails if the log has been moved out of its folder, where another tree's may have taken its place.
+fn check_in_place(folder: io.Folder, log: io.File) {
+  own = file_details.metadata_of(log)
+  if file_details.metadata_in(folder, file_name) is some(found) and found.is_same_file(own) {
+    return
+  }
+
+  fail folder.error(file_name, :changed)
 }
 
 spec fn ends_with_frame(written: [u8]) -> Bool {
