@@ -84,14 +84,14 @@ test "a later rollback counts and undoes only the changes that are left" with sc
   })
 }
 
-test "undo needs an open batch with a change, and refused steps don't count" with scenarios {
+test "undo needs an open batch with a step to answer, and refused steps count" with scenarios {
   expected = """
     cy can't undo: no batch is open
     cy can't undo: there's nothing to take back
     cy can't delete r99: there's no such key
+    cy can't undo: that step was refused
     cy took back r30
     cy took back r20
-    cy can't undo: there's nothing to take back
     cy reads r20: Flooded underpass by the station
     cy committed
     """
@@ -173,6 +173,135 @@ test "after a crash and a wrong script, nothing that was taken back is there" wi
       }
 
     expect run_command("scan db -q") == printed(entries)
+  })
+}
+
+// In each of these three, Ann's `delete` is refused on just one of her two tries.
+const refused_at_first = """
+  ann begin; ann put a Kept; ann delete x; ann undo; ann put b Tree
+  bob begin; bob put x Lamp; bob get b; ann get x; bob commit; ann commit
+  """
+
+const refused_later = """
+  ann begin; bob begin; bob put c Drain; ann put d Good; ann delete x; ann undo
+  bob delete x; bob get d; ann get c; bob commit; ann commit
+  """
+
+const with_a_further_undo = """
+  ann begin; ann put e Wrong; ann delete y; ann undo; ann undo; ann put f Litter
+  bob begin; bob put y Noise; bob get f; ann get y; bob commit; ann commit
+  """
+
+test "an undo answers the same step on every try, whether or not that was refused" with scenarios {
+  at_first = """
+    ann can't delete x: there's no such key
+    ann can't undo: that step was refused
+    bob waits for b: ann holds the key
+    ann rolled back, to give way to bob on x
+    bob goes on
+    bob finds no b
+    bob committed
+    ann tries again
+    ann took back x
+    ann reads x: Lamp
+    ann committed
+    """
+  later = """
+    ann took back x
+    bob waits for d: ann holds the key
+    ann rolled back, to give way to bob on c
+    bob goes on
+    bob finds no d
+    bob committed
+    ann tries again
+    ann can't delete x: there's no such key
+    ann can't undo: that step was refused
+    ann reads c: Drain
+    ann committed
+    """
+  further = """
+    ann can't delete y: there's no such key
+    ann can't undo: that step was refused
+    ann took back e
+    bob waits for f: ann holds the key
+    ann rolled back, to give way to bob on y
+    bob goes on
+    bob finds no f
+    bob committed
+    ann tries again
+    ann took back y
+    ann took back e
+    ann reads y: Noise
+    ann committed
+    """
+  with_tree(() => {
+    expect run_script(refused_at_first, "--wait -q") == printed(at_first, exit_code: 1)
+    expect run_script(refused_later, "--wait -q") == printed(later, exit_code: 1)
+    expect run_script(with_a_further_undo, "--wait -q") == printed(further, exit_code: 1)
+    expect run_command("scan db") == printed("a Kept\nb Tree\nc Drain\nd Good\nf Litter\ny Noise")
+  })
+}
+
+test "undo answers a put on a held key, but no other step and none before the batch"
+    with scenarios {
+  script = """
+    bob begin; bob put g Graffiti; ann put h Early; ann begin; ann undo
+    ann put h Slip; ann put g Mine; ann put i Slip; ann get g; ann begin
+    ann undo; ann undo; ann undo; ann undo; ann commit; bob commit
+    """
+  expected = """
+    ann can't put h: no batch is open
+    ann can't undo: there's nothing to take back
+    ann can't put g: bob holds the key
+    ann can't get g: bob holds the key
+    ann can't begin: a batch is already open
+      undo ann i: removed from its original page 1, where the key still belongs and the change fits
+    ann took back i
+    ann can't undo: that step was refused
+      undo ann h: removed from its original page 1, where the key still belongs and the change fits
+    ann took back h
+    ann can't undo: there's nothing to take back
+    ann committed
+    bob committed
+    """
+  with_tree(() => {
+    expect run_script(script, options: "") == printed(expected, exit_code: 1)
+    expect run_command("scan db") == printed("g Graffiti")
+  })
+}
+
+test "an undo that answers a refused step changes nothing and logs nothing" with scenarios {
+  script = """
+    cy begin; cy delete z; cy abort; cy begin; cy undo
+    cy put j Pothole; cy put a-key-that-is-too-long Slip; checkpoint; cy undo; cy commit
+    di begin; di put k Unfinished; di delete z; di undo; flush; crash
+    """
+  expected = """
+    cy can't delete z: there's no such key
+    cy rolled back
+    cy can't undo: there's nothing to take back
+    cy can't put a-key-that-is-too-long: a key can have at most 16 bytes
+    cy can't undo: that step was refused
+    cy committed
+    di can't delete z: there's no such key
+    di can't undo: that step was refused
+    """
+  log = """
+    9: checkpoint
+      cy is open, with 1 change
+    10: cy commits
+    11: di begins
+    12: whole copy of page 1, in case the page file's is torn
+    13: di puts k on page 1
+    """
+  with_tree(() => {
+    expect run_script(script, each("-q", "--wait -q")) == CommandResult {
+      ..printed(expected, exit_code: 4),
+      stderr: "pagetree: crashed, as asked\n",
+    }
+
+    expect run_command("log db") == printed(log)
+    expect run_command("scan db -q") == printed("j Pothole")
   })
 }
 
