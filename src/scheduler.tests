@@ -14,13 +14,31 @@ with Stdout, Console = FakeStdout.new()
 type Verb = begin | put | delete | get | undo | commit | abort
 data Line { worker: Text, verb: Verb, key: Text = "", value: Text = "" }
 
-// A batch's changes are kept aside, in order, until it commits.
-data Attempt { lines: List<Line> = [], changes: List<(Text, Text?)> = [] }
+// A batch's changes are kept aside, in order, until it commits. Each has its line's position.
+data Attempt { lines: List<Line> = [], changes: List<(Text, Text?, Int)> = [] }
+
+// Returns the positions of the puts and deletes that no undo has answered, in one batch's lines.
+// That depends only on how they're written.
+fn unanswered(lines: [Line]) -> List<Int> {
+  var positions = List<Int>()
+  for at, line in lines {
+    if line.verb is :put | :delete { positions.push(at) }
+    if line.verb is :undo { _ = positions.pop() }
+  }
+
+  positions
+}
+
+// The limit for a key and its value, on these tests' pages.
+const max_entry_size = 74
+
+fn Line.is_too_large(self) -> Bool { @key.size + @value.size > max_entry_size }
 
 type Until = free(key: Text) | ended(holder: Text) | now
 data Waiter { worker: Text, until: Until }
 
 type Model {
+  can_wait: Bool,
   open: Map<Text, Attempt> = Map(),
   set_aside: List<Line> = [],
   waiters: List<Waiter> = [],               // in the order in which their waits began
@@ -28,8 +46,8 @@ type Model {
   output: List<Text> = [],
 }
 
-fn Model.of(lines: [Line]) -> Model {
-  var model = Model {}
+fn Model.of(lines: [Line], can_wait: Bool = true) -> Model {
+  var model = Model { can_wait }
   for line in lines {
     model.set_aside.push(line)
     model.work(line.worker)
@@ -49,6 +67,13 @@ fn Model.committed(self) -> Map<Text, Text> { @states[@states.size - 1] }
 
 fn Model.holder(self, key: Str) -> Text? {
   @open.keys().first_where(worker => @open[worker].changes.any(change => change.0 == key))
+}
+
+// Returns the other worker that holds the key, if the line needs one.
+fn Model.rival(self, line: Line) -> Text? {
+  is_change = line.verb is :put | :delete and @open.has(line.worker) and not line.is_too_large()
+  holder = try @holder(line.key)
+  if (is_change or line.verb is :get) and holder != line.worker { holder } else { none }
 }
 
 fn Model.until(self, worker: Str) -> Until? {
@@ -71,8 +96,7 @@ fn Model.work(edit self, worker: Str) {
   while @until(worker) is none
       and @set_aside.find_where(line => line.worker == worker) is some(at) {
     line = @set_aside[at]
-    needs_key = line.verb is :get or (line.verb is :put | :delete and @open.has(worker))
-    if needs_key and @holder(line.key) is some(holder) and holder != worker {
+    if @can_wait and @rival(line) is some(holder) {
       @meet_holder(worker, line.key, holder)
     } else {
       @serve(@set_aside.remove(at))
@@ -103,22 +127,26 @@ fn Model.serve(edit self, line: Line) {
   var entries = @committed()
   if is_open {
     @open[worker].lines.push(line)
-    for (changed, value) in @open[worker].changes {
+    for (changed, value, _) in @open[worker].changes {
       if value is some(text) { entries[changed] = text } else { entries.swap_remove(changed) }
     }
   }
 
+  if @rival(line) is some(holder) { return @refuse(line, "{holder} holds the key") }
+  at = (@open.get(worker)?.lines.size else 0) - 1
   match line.verb {
     :get if entries.has(key) => @output.push("{worker} reads {key}: {entries[key]}")
     :get => @output.push("{worker} finds no {key}")
     :begin if is_open => @refuse(line, "a batch is already open")
     :begin => @open[worker] = Attempt { lines: [line] }
     _ if not is_open => @refuse(line, "no batch is open")
-    :put => @open[worker].changes.push((key, some(line.value)))
-    :delete if entries.has(key) => @open[worker].changes.push((key, none))
+    :put if line.is_too_large() =>
+      @refuse(line, "a key and its value can have at most {max_entry_size} bytes")
+    :put => @open[worker].changes.push((key, some(line.value), at))
+    :delete if entries.has(key) => @open[worker].changes.push((key, none, at))
     :delete => @refuse(line, "there's no such key")
-    :undo => match @open[worker].changes.pop() {
-      some((changed, _)) => @output.push("{worker} took back {changed}")
+    :undo => match unanswered(@open[worker].lines[..at]).last() {
+      some(answered) => @take_back(line, answered)
       none => @refuse(line, "there's nothing to take back")
     }
     :abort => @end(worker, "rolled back")
@@ -127,6 +155,13 @@ fn Model.serve(edit self, line: Line) {
       @end(worker, "committed")
     }
   }
+}
+
+fn Model.take_back(edit self, undo: Line, answered: Int) {
+  at = @open[undo.worker].changes.find_where(change => change.2 == answered)
+    else return @refuse(undo, "that step was refused")
+  (key, _, _) = @open[undo.worker].changes.remove(at)
+  @output.push("{undo.worker} took back {key}")
 }
 
 fn Model.refuse(edit self, line: Line, reason: Str) {
@@ -149,7 +184,7 @@ fn random_lines(edit rng: Rng) -> List<Line> {
   var lines = List<Line>(), begun = Set<Text>()
   for number in 0..rng.below(20 * workers) {
     (worker, key) = ("w{rng.below(workers)}", "k{rng.below(keys)}")
-    line = match if begun.has(worker) or rng.below(8) == 0 { rng.below(choices) } else { 0 } {
+    var line = match if begun.has(worker) or rng.below(8) == 0 { rng.below(choices) } else { 0 } {
       0 => Line { worker, verb: :begin }
       1..=3 => Line { worker, verb: :commit }
       4 => Line { worker, verb: :abort }
@@ -159,6 +194,7 @@ fn random_lines(edit rng: Rng) -> List<Line> {
       else => Line { worker, verb: :undo }
     }
 
+    if line.verb is :put and rng.below(20) == 0 { line.value.add("-".repeat(max_entry_size)) }
     if line.verb is :begin { begun.add(worker) }
     if line.verb is :commit | :abort { begun.swap_remove(worker) }
     lines.push(line)
@@ -168,7 +204,12 @@ fn random_lines(edit rng: Rng) -> List<Line> {
 }
 
 // Runs the lines on a new tree, with directives among them. Returns the number of refusals.
-fn run_lines(lines: [Line], edit rng: Rng, crash_after: RecordCount? = none) -> Int {
+fn run_lines(
+  lines: [Line],
+  edit rng: Rng,
+  can_wait: Bool = true,
+  crash_after: RecordCount? = none,
+) -> Int {
   var text = ""
   for line in lines {
     text.add("{line.worker} {line.verb.name} {line.key} {line.value}\n")
@@ -180,7 +221,8 @@ fn run_lines(lines: [Line], edit rng: Rng, crash_after: RecordCount? = none) -> 
   engine.create("db", Layout { page_size: 256 })
   var store = engine.open("db", engine.Settings { cache_pages: 2 + rng.below(8), crash_after })
   scripts = [Script { name: "random", text }]
-  run(edit store, script.schedule(scripts, none))
+  steps = script.schedule(scripts, none)
+  if can_wait { run(edit store, steps) } else { runner.run(edit store, steps) }
 }
 
 fn printed_lines() -> List<Text> { Stdout.out.utf8_lossy().lines().map(line => copy line) }
@@ -192,9 +234,9 @@ fn stored_entries() -> Map<Text, Text> {
 }
 
 // Returns the model, once the run has agreed with it.
-fn compare_with_model(lines: [Line], edit rng: Rng) -> Model {
-  model = Model.of(lines)
-  refused = run_lines(lines, edit rng)
+fn compare_with_model(lines: [Line], edit rng: Rng, can_wait: Bool = true) -> Model {
+  model = Model.of(lines, can_wait)
+  refused = run_lines(lines, edit rng, can_wait)
   expect printed_lines() == model.output
   expect refused == model.output.count(line => line.contains("can't"))
   expect stored_entries() == model.committed()
@@ -205,6 +247,39 @@ test "a run prints and stores what the model does" (seed: Int) {
   set_time_limit(120s)
   var rng = random.new(seed)
   _ = compare_with_model(random_lines(edit rng), edit rng)
+}
+
+test "a run that can't wait prints and stores what the model does" (seed: Int) {
+  set_time_limit(120s)
+  var rng = random.new(seed)
+  _ = compare_with_model(random_lines(edit rng), edit rng, can_wait: false)
+}
+
+// This needs no model of a run. Nothing can refuse or overwrite a put to a key of its own, so the
+// script alone says whether it's kept, whatever becomes of the steps on shared keys around it.
+test "a committed batch keeps just the puts that no undo answers" (seed: Int, can_wait: Bool) {
+  set_time_limit(120s)
+  var rng = random.new(seed), lines = random_lines(edit rng)
+  for at, edit line in lines {
+    if line.verb is :put and rng.below(2) == 0 { line = Line { ..line, key: "own{at}", value: "" } }
+  }
+
+  var batches = Map<Text, List<Line>>(), kept = Set<Text>()
+  for line in lines {
+    if line.verb is :begin or batches.has(line.worker) {
+      batches.get_or_insert(line.worker, []).push(line)
+    }
+
+    if line.verb is :commit | :abort
+        and batches.swap_remove(line.worker) is some(batch)
+        and line.verb is :commit {
+      kept.extend(unanswered(batch).map(at => batch[at].key))
+    }
+  }
+
+  _ = run_lines(lines, edit rng, can_wait)
+  kept.retain(key => key.starts_with("own"))
+  expect Set.of(stored_entries().keys().filter(key => key.starts_with("own"))) == kept
 }
 
 test "a long run meets every kind of line, and agrees with the model" {
@@ -220,6 +295,8 @@ test "a long run meets every kind of line, and agrees with the model" {
     "no such key",
     "took back",
     "nothing to take back",
+    "that step was refused",
+    "can have at most",
   ]
   for words in kinds { expect model.output.any(line => line.contains(words)) }
 }
@@ -230,7 +307,7 @@ test "a crash after any record leaves the commits that the model had made by the
   lines = random_lines(edit rng)
   model = Model.of(lines)
   crash_after = 1 + rng.below(lines.size + 1)
-  _ = run_lines(lines, edit rng, crash_after) catch Crashed(_) {}
+  _ = run_lines(lines, edit rng, crash_after: crash_after) catch Crashed(_) {}
 
   output = printed_lines()
   expect output == model.output.first_items(output.size)
