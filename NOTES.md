@@ -1,12 +1,5 @@
 # Notes
 
-## Open questions
-- Should `undo` free a key that its batch had already changed before? The ticket says that the key is
-  free straight away. But after `ann put a 1`, `ann put a 2` and `ann undo`, the key has Ann's
-  uncommitted 1. If Bob could then commit a value, Ann's abort would wipe it out, and her commit would
-  lack her own change. That breaks rules 1, 5, 12 and 13, so the key stays held until the batch has no
-  change to it left.
-
 ## Rules that must always hold
 1. Rolling back my batch takes back all of my changes, and never touches anybody else's keys.
 2. A split or a merge that has finished stays, whatever becomes of the batch that caused it.
@@ -27,6 +20,8 @@
 13. A change that was taken back is never committed, even after a crash, and the batch's other changes
     still commit together or not at all.
 14. A command never changes any tree but the one that it opened.
+15. An `undo` answers the same step of my script, whatever was refused and however often its batch is
+    tried.
 
 ## Other rules
 - Keys are ordered by their bytes. A key is one word, and a value is the rest of its line, trimmed.
@@ -42,7 +37,8 @@
 - A `put` or a `delete` with no open batch, or a `put` that's too large, is refused without waiting.
 - A refusal in an attempt that gave way still makes the run exit with 1, even if the step then works.
 - A worker's `get` needs no open batch, and doesn't hold the key. Deleting a missing key is refused.
-- `undo` prints the same line whether or not it frees the key.
+- After an `undo`, a key stays held until its batch has no change to it left. `undo` prints the same
+  line whether or not it frees the key.
 - `log` and a recovery's `redo` lines show an `undo` step as `ann takes back r10 on page 1`. It's one
   record, and a later rollback doesn't count it as undone before the crash.
 - A batch can still commit after one of its steps was refused. The run then exits with 1.

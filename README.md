@@ -120,7 +120,7 @@ Each line is a step, and one that starts with `#` is a comment. If any line is w
 | `WORKER begin` | Opens the worker's batch |
 | `WORKER put KEY VALUE`, `WORKER delete KEY` | Changes a key, and holds it until the batch ends or takes the change back. Meanwhile, others' steps on that key are refused, or with `--wait` they wait |
 | `WORKER get KEY` | Prints the worker's own value for the key, or else the committed one |
-| `WORKER undo` | Takes back the batch's newest `put` or `delete` that's left. The batch stays open |
+| `WORKER undo` | Takes back the batch's newest `put` or `delete` that no `undo` has answered yet. The batch stays open |
 | `WORKER commit`, `WORKER abort` | Ends the batch. One that's still open at the end of the run is rolled back |
 | `flush` | Writes the log and every changed page, committed or not |
 | `checkpoint` | Flushes, and starts the log over |
@@ -132,15 +132,20 @@ shuffled order that `--seed N` repeats. A worker can appear in only one of them.
 
 ## Taking back a change
 
-`ann undo` puts a key back to what it was just before Ann's newest change. It prints a rollback's
-trace for that one change, and then `ann took back r10`, even with `--quiet`. She can undo again, make
-more changes, commit or abort. It's refused if no batch is open, or there's nothing to take back.
+`ann undo` answers the newest `put` or `delete` in Ann's open batch that no `undo` has answered yet,
+and puts its key back to what it was just before. It prints a rollback's trace for that one change,
+and then `ann took back r10`, even with `--quiet`. She can undo again, make more changes, commit or
+abort. It's refused if no batch is open, or there's no such step.
 
+- **A refused `put` or `delete` counts too,** so you can tell from a script which step each `undo`
+  answers. That `undo` changes nothing, logs nothing, and is refused with `ann can't undo: that step
+  was refused`. A further one answers the step before.
 - **The key is free at once, unless the batch has an earlier change to it.** That change isn't
   committed and may yet be rolled back, so it holds the key until it's taken back too or the batch ends.
 - **A later rollback,** also in recovery, counts and undoes only the changes that are left.
-- **With `--wait`,** an `undo` is set aside and repeated like any other step. Those who wait for a key
-  that it frees go on, but one who gave way to the batch still waits for its end.
+- **With `--wait`,** an `undo` is set aside and repeated like any other step, and answers the same
+  step on every try. Those who wait for a key that it frees go on, but one who gave way to the batch
+  still waits for its end.
 
 Trees from before `undo` still open. Before you go back to such a release, `recover` with this one.
 
@@ -212,7 +217,7 @@ Proved:
   change from the batch. It never merges pages, and leaves the other batches as they were. The key
   stays held if the batch has another change to it, and is freed otherwise. That it's freed isn't
   claimed for a batch from a release without `undo`, which recovery ends before any step runs. When an
-  `undo` is refused is only tested.
+  `undo` is refused, and that the newest change is that of the step which it answers, is only tested.
 - **The original page** is chosen exactly when it's a leaf that covers the key and would stay within
   its capacity. Otherwise undo logs the page that the search found.
 - **Recovery** redoes every record once, in order, before it rolls anything back. A commit's record
@@ -258,6 +263,8 @@ Only tested:
   tree is as if the committed batches had been made one at a time. src/scheduler.tests compares random
   scripts' output and entries with a plain model, through crashes too. test/wait.sh sets aside 200,000
   steps, and has 200,000 workers wait for one key and 100,000 wait in a chain.
+- That an `undo` answers the same step whatever was refused. That model reads it from the script
+  alone, and is compared with runs without `--wait` too.
 - That a worker's `get` never shows another batch's uncommitted value.
 - That a `put`, or an undo that had to search, splits pages until its value fits. That a page fits
   in its place on disk is also checked on every write.
@@ -277,5 +284,6 @@ the rule for the original page. src/reader.stet has how readers share the tree. 
 tree.stet (the search, splits and merges), links.stet (a branch's children), pager.stet (the cache),
 page_file.stet and wal.stet (the log). record.stet lists all that can be logged.
 
-Above the engine, src/runner.stet takes a script's steps. For `--wait`, scheduler.stet chooses which
-to take, backlog.stet keeps each worker's steps, and waits.stet has who waits for what.
+Above the engine, src/runner.stet takes a script's steps, and unanswered.stet has those that an `undo`
+can answer. For `--wait`, scheduler.stet chooses which to take, backlog.stet keeps each worker's
+steps, and waits.stet has who waits for what.

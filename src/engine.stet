@@ -31,6 +31,7 @@ pub type Refusal =
   | held_by(worker: Text)
   | no_such_key
   | nothing_to_take_back
+  | step_was_refused  // the one that an `undo` answers
   | key_too_long(max_size: Int)
   | entry_too_large(max_size: Int)
 

@@ -2,15 +2,18 @@
 import ./engine { Engine, Refusal }
 import ./pager { Crashed }
 import ./script { Directive, Request, Step }
+import ./unanswered { Unanswered }
 
 // Returns the number of steps that were refused. Batches that are left open are rolled back.
 pub fn run(edit engine: Engine, steps: [Step]) -> Int {
-  var refused = 0
+  var unanswered = Unanswered.new(), refused = 0
   for step in steps {
     match step {
-      :request(worker, request) => serve(edit engine, worker, request) catch Refusal(refusal) {
-        report_refusal(worker, request, refusal)
-        refused += 1
+      :request(worker, request) => {
+        serve(edit engine, edit unanswered, worker, request) catch Refusal(refusal) {
+          refuse(edit unanswered, worker, request, refusal)
+          refused += 1
+        }
       }
       :directive(directive) => obey(edit engine, directive)
     }
@@ -35,7 +38,7 @@ pub fn roll_back_left_open(edit engine: Engine, worker: Str) {
   Console.print("{worker} rolled back, since the batch was left open")
 }
 
-pub fn serve(edit engine: Engine, worker: Str, request: Request) {
+pub fn serve(edit engine: Engine, edit unanswered: Unanswered, worker: Str, request: Request) {
   claim before acknowledge_commit(who) { Engine.commit(_, who) returned _ }
 
   match request {
@@ -46,7 +49,10 @@ pub fn serve(edit engine: Engine, worker: Str, request: Request) {
       some(value) => Console.print("{worker} reads {key}: {value}")
       none => Console.print("{worker} finds no {key}")
     }
-    :undo => Console.print("{worker} took back {engine.take_back(worker)}")
+    :undo => {
+      if unanswered.newest(worker) is some(:refused) { fail Refusal.step_was_refused }
+      Console.print("{worker} took back {engine.take_back(worker)}")
+    }
     :commit => {
       engine.commit(worker)
       acknowledge_commit(worker)
@@ -56,6 +62,8 @@ pub fn serve(edit engine: Engine, worker: Str, request: Request) {
       Console.print("{worker} rolled back")
     }
   }
+
+  unanswered.note(worker, request, :served)
 }
 
 fn acknowledge_commit(worker: Str) {
@@ -63,7 +71,8 @@ fn acknowledge_commit(worker: Str) {
   _ = Stdout.flush()  // Otherwise a kill could hide many commits that were made.
 }
 
-pub fn report_refusal(worker: Str, request: Request, refusal: Refusal) {
+pub fn refuse(edit unanswered: Unanswered, worker: Str, request: Request, refusal: Refusal) {
+  unanswered.note(worker, request, :refused)
   Console.print("{worker} can't {summary(request)}: {reason(refusal)}")
 }
 
@@ -86,6 +95,7 @@ fn reason(refusal: Refusal) -> Text {
     :held_by(rival) => "{rival} holds the key"
     :no_such_key => "there's no such key"
     :nothing_to_take_back => "there's nothing to take back"
+    :step_was_refused => "that step was refused"
     :key_too_long(max_size) => "a key can have at most {max_size} bytes"
     :entry_too_large(max_size) => "a key and its value can have at most {max_size} bytes"
   }

@@ -4,17 +4,19 @@ import ./backlog { Backlog }
 import ./engine { Engine, Refusal }
 import ./runner
 import ./script { Request, Step }
+import ./unanswered { Unanswered }
 import ./waits { Wait, Waits }
 
 type Scheduler {
   backlogs: Map<Text, Backlog> = Map(),
   waits: Waits = Waits.new(),
+  unanswered: Unanswered = Unanswered.new(),
   refused: Int = 0,
 }
 
 // Returns the number of refusals. Batches that are left open are rolled back.
 pub fn run(edit engine: Engine, steps: [Step]) -> Int {
-  claim before runner.report_refusal(_, _, refusal) { refusal is not :held_by(_) }
+  claim before runner.refuse(_, _, _, refusal) { refusal is not :held_by(_) }
   claim if succeeds { engine.batches.open.is_empty() }
 
   var scheduler = Scheduler {}
@@ -55,7 +57,7 @@ fn Scheduler.take_steps(edit self, edit engine: Engine, worker: Str) {
 fn Scheduler.try_step(edit self, edit engine: Engine, worker: Str, request: Request) {
   // The worker moves past the step just if it was served or refused, and otherwise waits.
   claim if succeeds {
-    if runner.serve returned _ or runner.report_refusal called {
+    if runner.serve returned _ or runner.refuse called {
       Backlog.advance.calls.size == 1
     } else {
       Backlog.advance never called and @waits.is_waiting(worker)
@@ -64,14 +66,14 @@ fn Scheduler.try_step(edit self, edit engine: Engine, worker: Str, request: Requ
 
   is_undo = request is :undo and engine.batches.open.has(worker)
   to_take_back = if is_undo { engine.batches.next_to_undo(worker) } else { none }
-  runner.serve(edit engine, worker, request) catch Refusal(refusal) {
+  runner.serve(edit engine, edit @unanswered, worker, request) catch Refusal(refusal) {
     if refusal is :held_by(holder) {
       key = request.key() else panic("only a step on a key can find it held")
       @wait_or_give_way(edit engine, worker, key, holder)
       return
     }
 
-    runner.report_refusal(worker, request, refusal)
+    runner.refuse(edit @unanswered, worker, request, refusal)
     @refused += 1
   }
 
