@@ -217,6 +217,39 @@ test "a reader of a tree that needs no recovery changes nothing on the disk" wit
   })
 }
 
+// Expects each reader to print the two entries at once. `log` may show any records.
+fn expect_every_reader_to_end() {
+  for reading in Reading.all {
+    reader = start_command("{reading.arguments} -q")
+    expect reader.wait_for_exit(1s) == 0
+    if reading is not :log { expect reader.stdout() == reading.output }
+  }
+}
+
+test "readers answer after many runs that only flush" with scenarios {
+  with_tree(has_crashed: false, () => {
+    for _ in 0..49 {
+      expect run_command("run db -", input: "flush") == CommandResult {}
+    }
+
+    expect_every_reader_to_end()
+  })
+}
+
+// The same two entries, after 60 such runs of a release in which each added an empty frame to the
+// log.
+const after_idle_flushes = embed "samples/idle-flushes/"
+
+test "readers answer from a log that an earlier release has padded, and change nothing"
+    with scenarios {
+  with_tree(has_crashed: false, () => {
+    for (name, contents) in after_idle_flushes { write_file("db/{name}", contents) }
+    before = main_host().edit_disk(disk => disk.changes_tried)
+    expect_every_reader_to_end()
+    expect main_host().edit_disk(disk => disk.changes_tried) == before
+  })
+}
+
 // The keys lie on several leaves.
 const spread_keys = "a b g m t z"
 
