@@ -250,6 +250,38 @@ test "readers answer from a log that an earlier release has padded, and change n
   })
 }
 
+// Runs that leave the entries as they are.
+table Idle   | script: Str {
+  empty      | ""
+  flush      | "flush"
+  checkpoint | "checkpoint"
+  compact    | "compact"
+  lookup     | "cy get a"
+  refusal    | "cy commit"
+  abort      | "cy begin; cy put a 5; cy abort"
+  crash      | "flush; crash"
+  open_crash | "cy begin; cy put a 5; flush; crash"
+}
+
+type Spell { first: Idle, second: Idle, runs: RunCount }
+type RunCount = Int where 1 <= it <= 70
+type Spells = List<Spell> where 1 <= it.size <= 3
+
+test "every reader ends after any spells of idle runs, and they don't make the log grow" (
+  spells: Spells,
+) with scenarios {
+  set_time_limit(120s)
+  with_tree(has_crashed: false, () => {
+    for spell in spells {
+      script = "{spell.first.script}; {spell.second.script}".replace("; ", "\n")
+      for _ in 0..spell.runs { _ = run_command("run db -", input: script) }
+    }
+
+    expect tree_files().0 is some(log) and log.size < 512
+    expect_every_reader_to_end()
+  })
+}
+
 // The keys lie on several leaves.
 const spread_keys = "a b g m t z"
 

@@ -62,6 +62,12 @@ test "a checkpoint replaces the log, and an old log's frames aren't replayed aft
   expect saved_records() == [(4, :begin("bob"))]
 }
 
+// Earlier releases added one for each run that synced with nothing to log.
+fn add_empty_frames(wal: Wal, count: Size) {
+  empty = Frame { stamp: wal.next_lsn, payload: [] }.encode()
+  io.open_to_write("log").add(List.filled(count, empty).flat_map(framed => framed))
+}
+
 test "a log counts as clean exactly when it has nothing to recover, whatever its size" {
   // These numbers take the most space that they can.
   var checkpoint = Checkpoint {
@@ -76,7 +82,9 @@ test "a log counts as clean exactly when it has nothing to recover, whatever its
   if has_batch { checkpoint.batches.begin(name) }
   var wal = Wal.new(here(), checkpoint)
   wal.sync()
+  add_empty_frames(wal, each(0, 1, 60, 10_000))
   if has_record { add_synced(edit wal, name) }
+  add_empty_frames(wal, each(0, 1, 60))
   if is_torn { io.open_to_write("log").add(name) }
   expect (open_if_clean(here()) is none) == (has_batch or has_record or is_torn)
 }
