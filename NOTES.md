@@ -22,6 +22,7 @@
 14. A command never changes any tree but the one that it opened.
 15. An `undo` answers the same step of my script, whatever was refused and however often its batch is
     tried.
+16. On a sound tree that no other command is using, every reader ends.
 
 ## Other rules
 - Keys are ordered by their bytes. A key is one word, and a value is the rest of its line, trimmed.

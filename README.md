@@ -272,6 +272,8 @@ Only tested:
 - That the locks are on the tree's folder and are held for long enough, that a reader writes nothing
   once the tree is open, and who waits for whom. src/sharing.tests runs readers whose output is
   blocked among runs and crashes, in many orders, and test/pipes.sh runs them in real pipes.
+- That every reader ends, on a sound tree that nobody else is using. src/sharing.tests tries that after
+  random spells of idle runs and crashes.
 - When pages merge, when the log starts over, and the order and the ends of a scan.
 - The files' format, the scripts, the trace and the commands. src/main.tests runs those under
   simulated kills and power cuts. The scripts in test/ kill the real program, and give it 400,000

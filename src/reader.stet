@@ -47,7 +47,7 @@ fn lock_if_clean(folder: io.Folder) -> (io.Lock, LogFile, History)? {
   claim if succeeds and result is some((_, _, history)) {
     history.records.is_empty()
       and history.checkpoint.batches.open.is_empty()
-      and any wal.open(_, _) returned (_, found) { identical(history, found) }
+      and any wal.open(_) returned (_, found) { identical(history, found) }
   }
 
   claim before io.Folder.lock(_, _, is_shared) { is_shared }

@@ -3,7 +3,6 @@
 import bytes
 import file_details
 import io
-import system
 import ./damage { Damage }
 import ./frame { Frame }
 import ./page { PageId }
@@ -84,23 +83,39 @@ pub fn Wal.into_folder(take self) -> io.Folder { take @folder }
 
 pub fn exists(folder: io.Folder) -> Bool { folder.exists(file_name) }
 
-// A clean log is one checkpoint with no batches, which takes far less than this.
-const max_clean_size = 1024
-
-// Returns none if there's something to recover. That's quick to ask, however long the log is.
+// Returns none if there's something to recover. That's quick to ask, however many records there
+// are.
 pub fn open_if_clean(folder: io.Folder) -> (LogFile, History)? {
-  (log, history) = open(folder, max_clean_size) catch io.Error { reason: :too_large, .. } {
-    return none
-  }
-
+  if not may_be_clean(folder.open(file_name)) { return none }
+  (log, history) = open(folder)
   if history.is_clean() { (log, history) } else { none }
 }
 
-pub fn open(folder: io.Folder, max_size: Int = system.no_limit) -> (LogFile, History) {
+// A checkpoint with no batches takes far less than this.
+const max_clean_size = 1024
+
+// A longer log is clean only if all that follows its checkpoint is empty frames. Earlier releases
+// kept any number of those.
+fn may_be_clean(file: io.File) -> Bool {
+  start = file.read_exact(0, max_clean_size) else return true
+  first = frame.decode(start) else return false
+  empty = Frame { stamp: first.stamp + 1, payload: [] }.encode()
+  var rest = file.reader(at: first.size())
+  while rest.fill(empty.size) > 0 {
+    if not rest.buffered().starts_with(empty) { return false }
+    rest.skip(empty.size)
+  }
+
+  true
+}
+
+pub fn open(folder: io.Folder) -> (LogFile, History) {
   file = folder.open(file_name)
-  var stored = file.read_all(max_size)
-  history = parse(stored)
-  stored.truncate(stored.size - history.torn_size)
+  var stored = file.read_all()
+  (history, records_end) = parse(stored)
+
+  // A run's first sync adds a frame even if it has no records, so empty ones would pile up.
+  stored.truncate(records_end)
   (LogFile { file, frames: stored, next_lsn: history.next_lsn() }, history)
 }
 
@@ -182,9 +197,10 @@ spec fn ends_with_frame(written: [u8]) -> Bool {
   any Frame.encode(_) returned framed { written.ends_with(framed) }
 }
 
-fn parse(stored: [u8]) -> History {
+// Also returns the end of the last frame that has records.
+fn parse(stored: [u8]) -> (History, Size) {
   first = frame.decode(stored) else fail Damage.log(0)
-  var records = List<Logged>(), end = 0
+  var records = List<Logged>(), end = 0, records_end = 0
   while frame.decode(stored[end..]) is some(next) and next.stamp == first.stamp + records.size {
     var at = 0
     while at < next.payload.size {
@@ -193,12 +209,14 @@ fn parse(stored: [u8]) -> History {
     }
 
     end += next.size()
+    if not next.payload.is_empty() { records_end = end }
   }
 
   if has_later_frame(stored[end..], first.stamp + records.size) { fail Damage.log(end) }
   if records.is_empty() { fail Damage.log(0) }
   :checkpoint(checkpoint) = records.remove(0).record else fail Damage.log(0)
-  History { checkpoint, checkpoint_lsn: first.stamp, records, torn_size: stored.size - end }
+  torn_size = stored.size - end
+  (History { checkpoint, checkpoint_lsn: first.stamp, records, torn_size }, records_end)
 }
 
 // A frame with a lower stamp doesn't count, since a power cut can expose an old log's blocks.
