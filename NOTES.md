@@ -49,8 +49,7 @@
 - A split or a merge is safe from a crash once its record is synced, and not before. That happens
   with the next commit or page write, so the trace can show one that a crash then loses.
 - The log starts over at a checkpoint: after a run or a recovery, and whenever a batch's record finds
-  that it has grown by 32 MiB (or by the size of the last checkpoint, if that's more). So `log` has
-  most to show after a crash.
+  that it has grown by as much as README.md allows. So `log` has most to show after a crash.
 - `compact` starts no checkpoint, and nor does any other split or merge.
 - `log` and `pages` can't be symbolic links, though their folder can.
 - A reader of a tree that needs no recovery opens neither file for writing.

@@ -178,6 +178,22 @@ batch stays open, and keeps its keys. Here Bob wants Ann's r10, and then Ann wan
 `flush`, `checkpoint`, `compact` and `crash` never wait, and a crash loses what's set aside. Waiting
 and giving way leave the exit code at 0. Any refusal gives 1, even in an attempt that gave way.
 
+## The log's size, and memory
+
+Reports can come in any order. 1.5 million of them write about 0.7 GB in key order, and about 1 GB
+shuffled. For that, a run keeps the pages that it changes in memory, and writes them when the log
+starts over.
+
+- **The log** starts over once it has grown by 32 MiB, or by twice the size of the pages that it has
+  had to copy, up to 1 GiB. It copies a page that's already there the first time that a key on it
+  changes, so scattered changes can take it to twice the size of the page file. It also starts with
+  the open batches' changes, and may grow by their size if that's more. `compact` can take it further.
+  A recovery reads it all into memory.
+- **The cache** starts with 4,096 pages, and grows as it needs to keep changed ones, up to 1 GiB of
+  pages. They can take several times that in memory. `--cache-pages N` fixes its size instead.
+- **Scattered changes to a tree that's larger than the cache are slow,** since each can cost a whole
+  page. For those, sort the reports or give a larger `--cache-pages`.
+
 ## What the disk has to do
 
 pagetree survives crashes and power cuts if a torn write harms only the bytes being written, and the
@@ -274,6 +290,8 @@ Only tested:
   blocked among runs and crashes, in many orders, and test/pipes.sh runs them in real pipes.
 - That every reader ends, on a sound tree that nobody else is using. src/sharing.tests tries that after
   random spells of idle runs and crashes.
+- How much a run writes. src/writes.tests tries several orders of keys, and test/unsorted.sh the 1.5
+  million reports.
 - When pages merge, when the log starts over, and the order and the ends of a scan.
 - The files' format, the scripts, the trace and the commands. src/main.tests runs those under
   simulated kills and power cuts. The scripts in test/ kill the real program, and give it 400,000

@@ -15,13 +15,15 @@ import ./tree
 import ./undo
 import ./wal { History, LogFile, Logged, Wal }
 
-pub const default_cache_pages = 4096
-const default_checkpoint_bytes = 32 << 20
+// Unless its size is set, the cache starts with this many pages, and grows to keep changed ones.
+const default_cache_pages = 4096
+const max_cache_bytes = 1 << 30
 
 pub data Settings {
-  cache_pages: CachePages = default_cache_pages,
-  checkpoint_bytes: Size = default_checkpoint_bytes,  // the log's growth before it's started over
-  crash_after: RecordCount? = none,                   // see `Pager.crash_after`
+  cache_pages: CachePages? = none,
+  checkpoint_bytes: Size = 32 << 20,     // the log's growth before it's started over
+  max_checkpoint_bytes: Size = 1 << 30,  // the same, when changes are spread over many pages
+  crash_after: RecordCount? = none,      // see `Pager.crash_after`
 }
 
 // Why a step wasn't taken. Nothing has changed, and an open batch stays open.
@@ -38,7 +40,7 @@ pub type Refusal =
 pub type Engine {
   pager: Pager,
   pub readonly batches: Batches,
-  checkpoint_bytes: Size = default_checkpoint_bytes,
+  settings: Settings = Settings {},
   lock: io.Lock,
 }
 
@@ -82,12 +84,10 @@ fn open_locked(take folder: io.Folder, take lock: io.Lock, settings: Settings) -
 
   claim before Engine.recover(opened, given) { identical(opened.batches, given.checkpoint.batches) }
 
-  (pages, history) = pager.open(folder, settings.cache_pages)
-  var engine = Engine {
-    pager: pages,
-    batches: history.checkpoint.batches,
-    checkpoint_bytes: settings.checkpoint_bytes,
-    lock,
+  (pages, history) = pager.open(folder, settings.cache_pages else default_cache_pages)
+  var engine = Engine { pager: pages, batches: history.checkpoint.batches, settings, lock }
+  if settings.cache_pages is none {
+    engine.pager.let_cache_grow(max_cache_bytes / engine.pager.layout.page_size)
   }
 
   if settings.crash_after is some(count) { engine.pager.crash_after(count) }
@@ -354,10 +354,15 @@ fn Engine.log(edit self, record: Record) {
 
   _ = @pager.log(record)
   @track(record)
+  if @pager.wal.growth >= @checkpoint_interval() { @checkpoint() }
+}
 
-  // A checkpoint copies the open batches, so a long batch gets fewer, or it would take quadratic
-  // time.
-  if @pager.wal.growth >= max(@checkpoint_bytes, @pager.wal.checkpoint_size) { @checkpoint() }
+// A checkpoint waits until the log has grown by about what it will cost, or checkpoints would take
+// most of a run's time. It copies the open batches. It also writes each page that has changed,
+// which the next change then copies to the log again.
+fn Engine.checkpoint_interval(self) -> Int {
+  for_pages = min(2 * @pager.copied_pages * @pager.layout.page_size, @settings.max_checkpoint_bytes)
+  max(@settings.checkpoint_bytes, max(for_pages, @pager.wal.checkpoint_size))
 }
 
 // Whether the batches have changed just as the record says.

@@ -210,6 +210,19 @@ test "the log starts over at its limit, or at the size of its checkpoint if that
   expect wal.open(open_folder("db")).1.records.size < 1000
 }
 
+test "the log may grow by twice the pages that it has had to copy, up to a limit" {
+  create("db", Layout { page_size: 256 })
+  (max_checkpoint_bytes, limit) = each((1 << 20, 2 * 5 * 256), (2000, 2000))
+  var engine = open("db", Settings { checkpoint_bytes: 1000, max_checkpoint_bytes })
+  engine.save("bob", "a b c d e f")
+  expect engine.leaves() == "1:a 2:b 4:c 5:d 6:ef"
+  engine.checkpoint()
+
+  engine.save("bob", "b c d e")
+  checkpoints = engine.checkpoints_during(150).map(((growth, _)) => growth)
+  expect limit - 50 < checkpoints[0] < limit
+}
+
 // Drops the engine, with its cache and its unsynced log.
 fn crash(take _engine: Engine) { Trace.lines = [] }
 
@@ -262,7 +275,7 @@ test "compact starts no checkpoint, however much it logs" {
   engine.start("ann", "a b c")
   engine.roll_back("ann")
   engine.checkpoint()
-  engine.checkpoint_bytes = 1
+  engine.settings = Settings { checkpoint_bytes: 1, max_checkpoint_bytes: 1 }
   engine.compact()
   expect engine.leaves() == "1:"
   expect engine.pager.wal.growth > engine.pager.wal.checkpoint_size

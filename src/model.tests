@@ -194,6 +194,7 @@ fn Trial.random_settings(edit self) -> Settings {
   Settings {
     cache_pages: [2, 8, 1000][@rng.below(3)],
     checkpoint_bytes: [500, 5000, 1 << 20][@rng.below(3)],
+    max_checkpoint_bytes: [500, 500, 1 << 20][@rng.below(3)],
   }
 }
 

@@ -25,7 +25,9 @@ pub type Pager {
   pub readonly wal: Wal,
   file: PageFile,
   cache: Lru<PageId, Cached>,
-  imaged: Set<PageId> = Set(),  // the pages that the log holds in full
+  max_cache_pages: CachePages = 1,      // see `let_cache_grow`
+  imaged: Set<PageId> = Set(),          // the pages that the log holds in full
+  pub readonly copied_pages: Size = 0,  // how many of those it had to copy for a change to a key
   records_until_crash: RecordCount? = none,
 }
   claim lru.is_well_formed(@cache)
@@ -100,6 +102,7 @@ pub fn Pager.log(edit self, record: Record) -> Lsn {
   if record.write() is some(write) and not @imaged.has(write.page) {
     image = Image { id: write.page, page: @page(write.page) }
     _ = @append_and_apply(:image(image))
+    @copied_pages += 1
   }
 
   @append_and_apply(record)
@@ -111,6 +114,10 @@ fn Pager.append_and_apply(edit self, record: Record) -> Lsn {
   @apply(lsn, record)
   lsn
 }
+
+// Has a full cache grow to this many pages before it writes a changed one to make room. Otherwise
+// scattered changes to a tree that's larger than the cache would each write a page.
+pub fn Pager.let_cache_grow(edit self, max_pages: CachePages) { @max_cache_pages = max_pages }
 
 // Arranges to fail with Crashed once this many more records are safely in the log.
 pub fn Pager.crash_after(edit self, count: RecordCount) { @records_until_crash = count }
@@ -206,6 +213,7 @@ pub fn Pager.checkpoint(edit self, batches: Batches) {
   @wal.start_over(Checkpoint { layout: @layout, page_count, batches, tree_id: @file.tree_id })
   @wal.sync()
   @imaged = Set()
+  @copied_pages = 0
 }
 
 fn Pager.cached(edit self, id: PageId) -> edit Cached fails Damage | io.Error {
@@ -214,13 +222,19 @@ fn Pager.cached(edit self, id: PageId) -> edit Cached fails Damage | io.Error {
 }
 
 fn Pager.keep(edit self, id: PageId, take cached: Cached) {
-  if @cache.peek_index(id) is none and @cache.size() == @cache.max_entries { @evict() }
+  if @cache.peek_index(id) is none and @cache.size() == @cache.max_entries { @make_room() }
   _ = @cache.put(id, cached, weight: 0)
 }
 
-fn Pager.evict(edit self) {
+fn Pager.make_room(edit self) {
   (id, cached) = @cache.pop_oldest() else panic("a full cache has a page")
   lsn = cached.dirty_lsn else return
+  if @cache.max_entries < @max_cache_pages {
+    @cache.raise_max_entries(@cache.max_entries + 1)
+    _ = @cache.put(id, cached, weight: 0)
+    return
+  }
+
   if lsn >= @wal.synced_below { @wal.sync() }
   @write_page(id, Stored { page: cached.page, lsn })
 }

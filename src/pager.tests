@@ -35,6 +35,24 @@ test "a page that's evicted has its log synced first" {
   expect pager.leaf(1).get("a") == "report"
 }
 
+test "a cache grows to keep a changed page, but not past its limit" {
+  var pager = with_one_update(cache_pages: 1)
+  pager.let_cache_grow(2)
+  _ = pager.header()
+  expect pager.cache.size() == 2 and not io.read("pages").contains("report")
+
+  for id in 2..4 { _ = pager.log(:image(Image { id, page: :free(none) })) }
+  expect pager.cache.size() == 2 and io.read("pages").contains("report")
+}
+
+test "a cache doesn't grow to keep a page that hasn't changed" {
+  var pager = with_one_update(cache_pages: 1)
+  pager.flush()
+  pager.let_cache_grow(2)
+  _ = pager.header()
+  expect pager.cache.size() == 1
+}
+
 test "redo repairs a torn page" {
   var pager = with_one_update()
   pager.flush()

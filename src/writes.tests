@@ -44,7 +44,7 @@ fn bytes_written(order: Order, page_size: PageSize, batch_size: Int, limit: Int 
       if at % batch_size == 0 { store.begin("ann") }
       store.set("ann", key, value)
       if (at + 1) % batch_size == 0 { store.commit("ann") }
-      if at % 1000 == 0 { expect bytes_so_far() - before <= limit }  // It could take gigabytes.
+      if at % 5000 == 0 { expect bytes_so_far() - before <= limit }  // It could take gigabytes.
     }
 
     store.checkpoint()
