@@ -112,6 +112,29 @@ test "a seed shuffles the scripts' turns, the same way each time" with scenarios
   })
 }
 
+test "a seed gives uneven scripts the order that it gave in earlier releases" with scenarios {
+  expected = """
+    di finds no n1
+    ann finds no n1
+    ann finds no n2
+    cy finds no n1
+    bob finds no n1
+    ann finds no n3
+    cy finds no n2
+    ann finds no n4
+    ann finds no n5
+    ann finds no n6
+    """
+  with_tree(() => {
+    for (worker, size) in [("ann", 6), ("bob", 1), ("cy", 2), ("di", 1)] {
+      write_file(worker, List.filled_by(size, at => "{worker} get n{at + 1}\n").join(""))
+    }
+
+    expect run_command("run db bob ann cy di --seed 1 -q")
+      == CommandResult { stdout: "{expected}\n" }
+  })
+}
+
 test "a mistake anywhere in a script changes nothing" with scenarios {
   with_tree(() => {
     mistaken = run_script("ann begin; ann put a 1; ann commit; ann comit")

@@ -1,4 +1,5 @@
 // The language of scripts, and how several are interleaved. README.md describes each step.
+import cost
 import random
 
 pub type Request =
@@ -50,13 +51,7 @@ pub fn Script.of(name: Str, contents: [u8]) -> Script {
 // step at a time, unless there's a seed to choose among them.
 pub fn schedule(scripts: [Script], seed: Int?) -> List<Step> {
   parsed = parse_all(scripts)
-  var turns = List<Size>()
-  for round in 0..(parsed.map(steps => steps.size).max() else 0) {
-    for index, steps in parsed {
-      if round < steps.size { turns.push(index) }
-    }
-  }
-
+  var turns = take_turns(parsed.map(steps => steps.size))
   if seed is some(number) {
     var rng = random.new(number)
     rng.shuffle(edit turns)
@@ -69,6 +64,21 @@ pub fn schedule(scripts: [Script], seed: Int?) -> List<Step> {
   }
 
   ordered
+}
+
+// Returns whose turn each step is, when scripts of these sizes take one each until they run out.
+fn take_turns(sizes: [Size]) -> List<Size> {
+  // The work goes by the turns and the scripts, however uneven their sizes are.
+  claim cost.steps() <= 20 * (result.size + sizes.size + 1)
+
+  var turns = List<Size>()
+  for round in 0..(sizes.max() else 0) {
+    for index, size in sizes {
+      if round < size { turns.push(index) }
+    }
+  }
+
+  turns
 }
 
 // A worker may appear in only one script, or one script's abort could undo another's entries.

@@ -60,3 +60,26 @@ test "scripts take turns, unless a seed mixes them" {
 test "a seed keeps each script's own order" (seed: Int) {
   expect order_of_keys(seed).sorted_by(key => key[0]) == ["a1", "a2", "a3", "b1", "b2"]
 }
+
+type ScriptSize = Int where 0 <= it <= 40
+
+// A user can repeat a run from its seed, so the order mustn't change from release to release.
+test "the steps come in rounds, whose turns a seed shuffles" (sizes: List<ScriptSize>, seed: Int?) {
+  var scripts = List<Script>(), turns = List<Text>()
+  for index, size in sizes {
+    scripts.push(Script { name: "{index}", text: "w{index} begin\n".repeat(size) })
+  }
+
+  for round in 0..40 {
+    for index, size in sizes {
+      if round < size { turns.push("w{index}") }
+    }
+  }
+
+  if seed is some(number) {
+    var rng = random.new(number)
+    rng.shuffle(edit turns)
+  }
+
+  expect schedule(scripts, seed) == turns.map(worker => Step.request(worker, :begin))
+}
