@@ -267,6 +267,9 @@ Proved:
 - **Giving way.** A batch's steps are set aside again only after it has been rolled back, which
   leaves the other batches as they were. They start at a `begin`, and never include a commit or an
   abort that was already taken.
+- **Taking turns.** The work of lining up the scripts' turns grows only in step with the number of turns
+  and scripts, however uneven those are. Their order, and the speed of the rest of such a run, are only
+  tested.
 
 Only tested:
 - That those steps add up: the whole tree stays sound, a rollback leaves the entries as if its batch

@@ -69,13 +69,16 @@ pub fn schedule(scripts: [Script], seed: Int?) -> List<Step> {
 // Returns whose turn each step is, when scripts of these sizes take one each until they run out.
 fn take_turns(sizes: [Size]) -> List<Size> {
   // The work goes by the turns and the scripts, however uneven their sizes are.
-  claim cost.steps() <= 20 * (result.size + sizes.size + 1)
+  claim if succeeds { cost.steps() <= 20 * (result.size + sizes.size + 1) }
 
-  var turns = List<Size>()
-  for round in 0..(sizes.max() else 0) {
-    for index, size in sizes {
-      if round < size { turns.push(index) }
-    }
+  var line = Deque<(Size, Size)>(), turns = List<Size>()
+  for index, size in sizes {
+    if size > 0 { line.push_back((index, size)) }
+  }
+
+  while line.pop_front() is some((index, left)) {
+    turns.push(index)
+    if left > 1 { line.push_back((index, left - 1)) }
   }
 
   turns
