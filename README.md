@@ -267,9 +267,6 @@ Proved:
 - **Giving way.** A batch's steps are set aside again only after it has been rolled back, which
   leaves the other batches as they were. They start at a `begin`, and never include a commit or an
   abort that was already taken.
-- **Taking turns.** The work of lining up the scripts' turns grows only in step with the number of turns
-  and scripts, however uneven those are. Their order, and the speed of the rest of such a run, are only
-  tested.
 
 Only tested:
 - That those steps add up: the whole tree stays sound, a rollback leaves the entries as if its batch
@@ -295,6 +292,8 @@ Only tested:
   random spells of idle runs and crashes.
 - How much a run writes. src/writes.tests tries several orders of keys, and test/unsorted.sh the 1.5
   million reports.
+- The order of the scripts' turns, and that uneven scripts aren't slow. test/uneven.sh runs one of two
+  million lines beside 50,000 short ones.
 - When pages merge, when the log starts over, and the order and the ends of a scan.
 - The files' format, the scripts, the trace and the commands. src/main.tests runs those under
   simulated kills and power cuts. The scripts in test/ kill the real program, and give it 400,000

@@ -83,3 +83,10 @@ test "the steps come in rounds, whose turns a seed shuffles" (sizes: List<Script
 
   expect schedule(scripts, seed) == turns.map(worker => Step.request(worker, :begin))
 }
+
+// Looking at every script in every round would take hours here, far past a test's time limit.
+test "lining up the turns is quick, however uneven the scripts are" {
+  var sizes = List.filled(1_000_000, Size(each(0, 1, 3)))
+  for at in each([0, 1], [500_000, 999_999]) { sizes[at] = 2_000_000 }
+  expect take_turns(sizes).size == sizes.sum()
+}
