@@ -19,7 +19,8 @@
     order of their commits.
 13. A change that was taken back is never committed, even after a crash, and the batch's other changes
     still commit together or not at all.
-14. A command never changes any tree but the one that it opened.
+14. A command never changes any tree but the one that it opened. README.md gives the limits, if files
+    are moved or copied into its folder meanwhile.
 15. An `undo` answers the same step of my script, whatever was refused and however often its batch is
     tried.
 16. On a sound tree that no other command is using, every reader ends.

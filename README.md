@@ -60,7 +60,7 @@ Now crash with a batch open. Recovery repeats the log, and then rolls back what 
 | Command | What it does |
 |-|-|
 | `init DIR [--page-size N]` | Creates an empty tree. With the default of 4096, a key can have 256 bytes, and a key and its value 1,754 |
-| `run DIR SCRIPT...` | Runs scripts, where `-` is standard input. `--wait` has workers wait for held keys. `--cache-pages N` sets the size of the cache |
+| `run DIR SCRIPT...` | Runs scripts, where `-` is standard input. `--wait` has workers wait for held keys. `--cache-pages N` fixes the size of the cache |
 | `recover DIR` | Recovers from a crash. `run`, `scan`, `get`, `tree` and `check` also do that first |
 | `scan DIR [--from KEY] [--before KEY]` | Prints the entries in order |
 | `get DIR KEY` | Prints one value |
@@ -97,12 +97,14 @@ There are three limits:
 
 ## Moving or restoring a tree
 
-A command opens its folder once, before it waits for its turn, and finishes there whatever the name
-comes to mean. So you can repoint a link, or restore a backup by `mv db db.old; mv backup db`, at any
-time. A run that had `db` open makes all of its commits in `db.old`.
+A command opens its folder once, after reading any scripts and before waiting for its turn. It
+finishes there whatever the name comes to mean. So you can repoint a link, or restore a backup by
+`mv db db.old; mv backup db`, at any time. A run that had `db` open makes all of its commits in
+`db.old`.
 
 If you move the two files and not their folder, a run stops with exit code 3 when it next has to save
-its log, and those files keep every commit that it acknowledged. That has two limits:
+its log, and those files keep every commit that it acknowledged. The lock stays with the folder, so
+let the run end before you use them. There are two limits:
 
 - **Moving the files isn't safe just as a command opens them or saves a new log.** In that instant, it
   can overwrite a log that you move in, and ruin both trees.
@@ -256,9 +258,9 @@ Proved:
   opens the tree, a reader changes files only to recover it, after taking the exclusive lock. It waits
   for that lock less than a second at a time. That it tries to recover only a tree that needs it, and
   gets to read in the end, is only tested.
-- **One folder.** A command opens at most one folder to edit. Apart from making the folder for `init`,
-  it changes files only through a folder or a file that it has open. That it then works in just one
-  tree is only tested: src/replacing.tests replaces the folder before each file operation.
+- **One folder.** A command opens at most one folder to edit. Apart from making folders, as `init`
+  does, it changes files only through a folder or a file that it has open. That it then works in
+  just one tree is only tested: src/replacing.tests replaces the folder before each file operation.
 - **Waiting.** With `--wait`, no step is refused for a held key. A worker takes the steps that it was
   given in order, and none while it waits. It moves past a step only once that has been served or
   refused. One that waits for a key is chosen to go on only when no other batch holds it. That a run

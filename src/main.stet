@@ -39,7 +39,7 @@ data InitOptions {
 data RunOptions {
   wait: Bool,  // wait for a key that another batch holds, instead of refusing the step
   seed: Int?,  // shuffle the scripts' turns, in an order that this number repeats
-  cache_pages: CachePages?,  // the pages to keep in memory (by default, 4096 to 1 GiB as needed)
+  cache_pages: CachePages?,  // the pages to keep in memory, instead of as needed up to 1 GiB
   crash_after: RecordCount?,  // crash once this many records are logged
 }
 
