@@ -1,4 +1,4 @@
-// What the tests of several modules share.
+// Helpers for the tests that call modules directly. commands.tests has those for running main.
 import io
 import ./trace { Event, Trace }
 

@@ -3,34 +3,15 @@ import server/scenarios {
   CommandResult, check_all_or_nothing, check_concurrent, power_loss, read_file_bytes, remove_file,
   run_command, write_file,
 }
+import ./commands { crashed, failure, run_script, tree_files, with_tree }
 
-const key_moved: [u8] = embed "../examples/key-moved.txt"
-const crash: [u8] = embed "../examples/crash.txt"
-
-// The files that those two scripts left, in the last release whose trees had no id.
+// The files that examples/key-moved.txt and crash.txt left, in the last release whose trees had no
+// id.
 const earlier_tree = embed "samples/no-tree-id/"
 
 // A crash in the last release without `undo`. Ann and Bob were open at the checkpoint, and then
 // both changed a key again, and Bob committed.
 const earlier_open_batches = embed "samples/open-batches/"
-
-// Runs a test's commands on a machine that has an empty tree in the folder db.
-fn with_tree(scene: fn()) {
-  scenarios.run(main, autostart: false, () => {
-    write_file("key-moved", key_moved)
-    expect run_command("init db --page-size 256") == CommandResult {}
-    scene()
-  })
-}
-
-// Takes a script with "; " between its lines.
-fn run_script(lines: Str, options: Str = "-q") -> CommandResult {
-  run_command("run db - {options}", input: lines.replace("; ", "\n"))
-}
-
-fn failure(exit_code: Int, message: Str) -> CommandResult {
-  CommandResult { exit_code, stderr: "pagetree: {message}\n" }
-}
 
 test "the trace explains a rollback after a split" with scenarios {
   trace = """
@@ -43,7 +24,7 @@ test "the trace explains a rollback after a split" with scenarios {
     bob committed
     """
   with_tree(() => {
-    expect run_command("run db key-moved") == CommandResult { stdout: "{trace}\n" }
+    expect run_command("run db examples/key-moved.txt") == CommandResult { stdout: "{trace}\n" }
     expect run_command("scan db --from r30 --before r60")
       == CommandResult { stdout: "r30 Fallen tree on Mill Lane\nr40 Blocked drain by the school\n" }
   })
@@ -51,9 +32,8 @@ test "the trace explains a rollback after a split" with scenarios {
 
 test "the trace explains a recovery" with scenarios {
   with_tree(() => {
-    _ = run_command("run db key-moved")
-    expect run_command("run db - -q", input: crash)
-      == CommandResult { ..failure(4, "crashed, as asked"), stdout: "di committed\n" }
+    _ = run_command("run db examples/key-moved.txt")
+    expect run_command("run db examples/crash.txt -q") == crashed("di committed")
     interrupted = run_command("recover db --crash-after 1")
     expect interrupted.exit_code == 4
     expect interrupted.stdout.ends_with("undo cy r70: removed from page 4, found by search\n")
@@ -96,9 +76,9 @@ test "open batches are rolled back in order of their workers' names" with scenar
 test "a run crashes after the record that it's told to" with scenarios {
   with_tree(() => {
     script = "ann begin; ann put a 1; ann commit"
-    expect run_script(script, "-q --crash-after 3") == failure(4, "crashed, as asked")
+    expect run_script(script, "-q --crash-after 3") == crashed()
     expect run_command("scan db -q") == CommandResult {}
-    expect run_script(script, "-q --crash-after 4") == failure(4, "crashed, as asked")
+    expect run_script(script, "-q --crash-after 4") == crashed()
     expect run_command("scan db -q") == CommandResult { stdout: "a 1\n" }
   })
 }
@@ -139,9 +119,10 @@ test "a mistake anywhere in a script changes nothing" with scenarios {
   with_tree(() => {
     mistaken = run_script("ann begin; ann put a 1; ann commit; ann comit")
     expect mistaken.exit_code == 2 and mistaken.stderr.starts_with("pagetree: -:4: expected")
-    expect run_command("run db key-moved -", input: ['\n', 0xff])
+    expect run_command("run db examples/key-moved.txt -", input: ['\n', 0xff])
       == failure(2, "-:2: the line isn't UTF-8")
-    expect run_command("run db key-moved x") == failure(2, "\"x\": no such file or folder")
+    expect run_command("run db examples/key-moved.txt x")
+      == failure(2, "\"x\": no such file or folder")
     expect run_command("scan db") == CommandResult {}
   })
 }
@@ -152,7 +133,7 @@ test "a tree that's missing, already there or damaged is reported" with scenario
     expect run_command("scan other") == failure(3, "\"other/\": no such file or folder")
     expect run_command("init db").exit_code == 3
 
-    var pages = read_file_bytes("db/pages") else panic("init makes the page file")
+    var pages = tree_files().pages
     pages[256 + 20] ^= 1
     write_file("db/pages", pages)
     expect run_command("scan db") == failure(3, "page 1 is damaged")
@@ -167,25 +148,28 @@ fn fill_several_leaves() {
   expect run_script("ann begin; {puts}; ann commit").exit_code == 0
 }
 
-fn stored(name: Str) -> List<u8> {
-  read_file_bytes("db/{name}") else panic("init makes the file")
-}
-
 // Expects every command that opens the tree to report the damage, and to leave the files alone.
 fn expect_damage(message: Str) {
-  before = (stored("log"), stored("pages"))
-  for command in ["scan db", "check db", "get db z", "tree db", "recover db", "run db key-moved"] {
+  before = tree_files()
+  for command in [
+    "scan db",
+    "check db",
+    "get db z",
+    "tree db",
+    "recover db",
+    "run db examples/key-moved.txt",
+  ] {
     expect run_command(command) == failure(3, message)
   }
 
-  expect (stored("log"), stored("pages")) == before
+  expect tree_files() == before
 }
 
 test "damage to the log's last write is reported if a page depends on it" with scenarios {
   with_tree(() => {
     fill_several_leaves()
     _ = run_script("x begin; x put a X; x commit; b begin; b put z UNCOMMITTED; flush; crash")
-    var log = stored("log")
+    var log = tree_files().log
     log[log.size - 3] ^= 1
     write_file("db/log", log)
     expect_damage("the log is older than the page file")
@@ -196,7 +180,7 @@ test "an older copy of the log is reported, with or without records to redo" wit
   with_tree(() => {
     fill_several_leaves()
     _ = run_script(each("", "x begin; x put a X; x commit; crash"))
-    older_log = stored("log")
+    older_log = tree_files().log
     _ = run_script(
       "b begin; b put z NEWER; {each("flush; crash", "checkpoint; crash", "b commit")}"
     )
@@ -209,7 +193,7 @@ test "an older copy of the page file is reported" with scenarios {
   with_tree(() => {
     fill_several_leaves()
     _ = run_script(each("", "x begin; x put a X; flush; crash"))
-    older_pages = stored("pages")
+    older_pages = tree_files().pages
     _ = run_script("b begin; b put z NEWER; b commit")
     write_file("db/pages", older_pages)
     expect_damage("the page file is older than the log")
@@ -229,7 +213,7 @@ fn scanned_keys() -> Text {
 test "a missing page file is reported, and nothing is lost once it's back" with scenarios {
   with_tree(() => {
     crash_after_a_split()
-    pages = stored("pages")
+    pages = tree_files().pages
     remove_file("db/pages")
     expect run_command("recover db -q") == failure(3, "\"db/pages\": no such file or folder")
     expect read_file_bytes("db/pages") is none
@@ -242,7 +226,7 @@ test "a missing page file is reported, and nothing is lost once it's back" with 
 test "a page file that's cut short or blank is reported" with scenarios {
   with_tree(() => {
     crash_after_a_split()
-    pages = stored("pages")
+    pages = tree_files().pages
     write_file("db/pages", pages[..each(0, 256, pages.size - 1)])
     expect_damage("the page file is cut short")
     write_file("db/pages", List.filled(pages.size, u8(0)))
@@ -255,7 +239,7 @@ test "a page file that's cut short or blank is reported" with scenarios {
 
 test "a page file with more pages than the log knows of is reported" with scenarios {
   with_tree(() => {
-    write_file("db/pages", stored("pages") + List.filled(each(1, 256), u8(0)))
+    write_file("db/pages", tree_files().pages + List.filled(each(1, 256), u8(0)))
     expect_damage("the log is older than the page file")
   })
 }
@@ -264,7 +248,8 @@ test "a reader whose recovery fails still shows how far that got" with scenarios
   with_tree(() => {
     fill_several_leaves()
     _ = run_script("b begin; b put z UNCOMMITTED; checkpoint; crash")
-    write_file("db/pages", stored("pages")[..256] + List.filled(stored("pages").size - 256, u8(0)))
+    pages = tree_files().pages
+    write_file("db/pages", pages[..256] + List.filled(pages.size - 256, u8(0)))
     scan = run_command("scan db")
     expect scan.exit_code == 3 and scan.stdout == ""
     expect scan.stderr.contains("roll back b: 1 change to undo\npagetree: page ")
@@ -276,7 +261,7 @@ test "another tree's page file is reported, even after the same number of record
     _ = run_command("init other --page-size 256")
     _ = run_command("run other -", input: "bob begin\nbob put a theirs\nbob commit")
     _ = run_script("ann begin; ann put a ours; ann commit")
-    write_file("db/pages", read_file_bytes("other/pages") else panic("init makes the file"))
+    write_file("db/pages", tree_files("other").pages)
     expect_damage("the page file and the log are from different trees")
   })
 }
@@ -301,7 +286,7 @@ test "the open batches in an earlier release's checkpoint are recovered" with sc
 
 test "get, tree and check show what's stored" with scenarios {
   with_tree(() => {
-    _ = run_command("run db key-moved")
+    _ = run_command("run db examples/key-moved.txt")
     expect run_command("get db r20") == CommandResult { stdout: "Flooded underpass\n" }
     expect run_command("get db r10") == failure(1, "there's no key r10")
 
@@ -369,15 +354,15 @@ test "log shows what a crash left, and doesn't recover" with scenarios {
 }
 
 test "whatever fails, a run saves Bob's whole batch or nothing" with scenarios {
-  with_tree(() => check_all_or_nothing("run db key-moved -q --cache-pages 2", reads: [
+  with_tree(() => check_all_or_nothing("run db examples/key-moved.txt -q --cache-pages 2", reads: [
     "scan db -q",
   ]))
 }
 
 test "whatever fails during recovery, the next one leaves the committed entries" with scenarios {
   with_tree(() => {
-    _ = run_command("run db key-moved")
-    _ = run_command("run db -", input: crash)
+    _ = run_command("run db examples/key-moved.txt")
+    _ = run_command("run db examples/crash.txt")
     _ = simulate(() => run_command("recover db"))
     expect run_script("eve begin; eve put r80 Later; eve commit").exit_code == 0
 
@@ -400,7 +385,7 @@ test "whatever fails during init, trying again leaves a tree that works" with sc
 }
 
 table Concurrent | arguments: Str {
-  intake         | "run db key-moved -q"
+  intake         | "run db examples/key-moved.txt -q"
   other_intake   | "run db other -q"
   scan           | "scan db"
 }

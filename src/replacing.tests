@@ -3,7 +3,8 @@
 import file_details
 import io
 import sim
-import server/scenarios { CommandResult, main_host, read_file_bytes, run_command, write_file }
+import server/scenarios { CommandResult, main_host, run_command, write_file }
+import ./commands { TreeFiles, find_tree_files, tree_files }
 import ./main as pagetree
 
 // Commands are given `current`, which is a link to `mon`. A replacement makes it lead to what was
@@ -58,13 +59,7 @@ fn run_replaced(arguments: Str, replacement: Replacement) -> CommandResult? {
   if made is none { none } else { result }
 }
 
-data Files { log: List<u8>?, pages: List<u8>? }
-
-fn files_of(folder: Str) -> Files {
-  Files { log: read_file_bytes("{folder}/log"), pages: read_file_bytes("{folder}/pages") }
-}
-
-data Outcome { result: CommandResult, before: Files, after: Files }
+data Outcome { result: CommandResult, before: TreeFiles, after: TreeFiles }
 
 // Makes a tree that holds its own name. Returns what the command does to a copy that's left alone.
 fn make_tree(name: Str, has_crashed: Bool, command: Command) -> Outcome {
@@ -72,11 +67,11 @@ fn make_tree(name: Str, has_crashed: Bool, command: Command) -> Outcome {
   ending = if has_crashed { "bob begin\nbob put a Uncommitted\nflush\ncrash" } else { "" }
   _ = run_command("run {name} -", input: "ann begin\nann put {name} 1\nann commit\n{ending}")
 
-  before = files_of(name)
-  write_file("{name}-copy/log", before.log else panic("init makes the log"))
-  write_file("{name}-copy/pages", before.pages else panic("init makes the page file"))
+  before = tree_files(name)
+  write_file("{name}-copy/log", before.log)
+  write_file("{name}-copy/pages", before.pages)
   result = run_command(command.on("{name}-copy"))
-  Outcome { result, before, after: files_of("{name}-copy") }
+  Outcome { result, before, after: tree_files("{name}-copy") }
 }
 
 // `get`, `tree` and `check` open the tree as `scan` does.
@@ -98,7 +93,7 @@ test "whenever its folder is replaced, a command does all of its work in one tre
     (mon, tue) = (make_tree("mon", has_crashed, command), make_tree("tue", has_crashed, command))
     result = run_replaced(command.on("current"), replacement) else return
 
-    found = (result, files_of(replacement.mon), files_of(replacement.tue))
+    found = (result, tree_files(replacement.mon), tree_files(replacement.tue))
     expect found == (mon.result, mon.after, tue.before)
       or found == (tue.result, mon.before, tue.after)
   })
@@ -109,11 +104,11 @@ test "whenever its folder is replaced, init makes one tree and leaves the other 
   (replacement, has_tree) = (each(Replacement.all), each(false, true))
   with_folders(() => {
     if has_tree { _ = make_tree("tue", has_crashed: true, :log) }
-    before = files_of("tue")
+    before = find_tree_files("tue")
     result = run_replaced("init current", replacement) else return
 
-    is_in_mon = files_of(replacement.mon) != Files { log: none, pages: none }
-    if is_in_mon or has_tree { expect files_of(replacement.tue) == before }
+    is_in_mon = find_tree_files(replacement.mon) is not none
+    if is_in_mon or has_tree { expect find_tree_files(replacement.tue) == before }
     if is_in_mon or not has_tree {
       expect result == CommandResult {}
       made = if is_in_mon { replacement.mon } else { replacement.tue }

@@ -3,9 +3,9 @@ import sim
 import tasks
 import unix { Stderr }
 import server/scenarios {
-  CommandResult, HostProcess, becomes_true, main_host, read_file_bytes, run_command, start_command,
-  wait, write_file,
+  CommandResult, HostProcess, becomes_true, main_host, run_command, start_command, wait, write_file,
 }
+import ./commands { init_tree, run_script, tree_files }
 import ./main as pagetree
 
 // Whether anybody is reading the output of the commands that `start_unread` starts.
@@ -62,12 +62,12 @@ fn has_printed(process: HostProcess, unread: Unread = :stdout) -> Bool {
 }
 
 // Runs a scene on a tree with two committed entries. A crash leaves uncommitted ones there too.
-fn with_tree(has_crashed: Bool, scene: fn()) {
+fn with_two_entries(has_crashed: Bool, scene: fn()) {
   scenarios.run(pagetree.main, autostart: false, other_programs: unread_main, () => {
-    expect run_command("init db --page-size 256") == CommandResult {}
+    init_tree()
     script = "ann begin; ann put a 1; ann put b 2; ann commit; bob begin; bob put a 3; bob put c 4"
     ending = if has_crashed { "flush; crash" } else { "bob abort" }
-    _ = run_command("run db -", input: "{script}; {ending}".replace("; ", "\n"))
+    _ = run_script("{script}; {ending}", options: "")
     scene()
   })
 }
@@ -91,7 +91,7 @@ test "no reader waits for another's output to be read" (
 ) with scenarios {
   // A recovery is allowed to wait for a `log`.
   readings = drawn.filter(reading => not (has_crashed and reading is :log))
-  with_tree(has_crashed, () => {
+  with_two_entries(has_crashed, () => {
     sim.set_max_delay(100ms)
     readers = simulate(only: [], () => {
       started = tasks.map(readings, reading => start_unread(reading.arguments, unread))
@@ -111,7 +111,7 @@ test "no reader waits for another's output to be read" (
 }
 
 test "a recovery waits for a log that's still printing, and says so as a run would" with scenarios {
-  with_tree(has_crashed: true, () => {
+  with_two_entries(has_crashed: true, () => {
     log = start_unread("log db")
     expect becomes_true(1s, () => has_printed(log))
     reader = start_command("get db a -q")
@@ -139,12 +139,8 @@ table Writing | arguments: Str  | exit_code: Int {
   recover     | "recover db"    | 0
 }
 
-fn tree_files() -> (List<u8>?, List<u8>?) {
-  (read_file_bytes("db/log"), read_file_bytes("db/pages"))
-}
-
 test "a writer waits for a reader, and holds up no new reader meanwhile" with scenarios {
-  with_tree(has_crashed: false, () => {
+  with_two_entries(has_crashed: false, () => {
     (reading, writing) = (each(Reading.all), each(Writing.all))
     write_file("script", "cy begin\ncy put a 5\ncy commit")
     before = tree_files()
@@ -164,7 +160,7 @@ test "a writer waits for a reader, and holds up no new reader meanwhile" with sc
 }
 
 test "every reader waits for a run or a recovery that has begun" with scenarios {
-  with_tree(has_crashed: true, () => {
+  with_two_entries(has_crashed: true, () => {
     write_file("script", "cy begin\ncy put a 5\nflush\ncy get a\ncy abort")
     writer = start_unread(each("run db script -q", "recover db"))
     expect becomes_true(1s, () => has_printed(writer))
@@ -181,7 +177,7 @@ test "every reader waits for a run or a recovery that has begun" with scenarios 
 }
 
 test "a reader that's waiting to recover goes on once another command has" with scenarios {
-  with_tree(has_crashed: true, () => {
+  with_two_entries(has_crashed: true, () => {
     sim.set_max_delay(100ms)
     simulate(only: [], () => {
       (_, readers) = tasks.all(
@@ -197,7 +193,7 @@ test "a reader that's waiting to recover goes on once another command has" with 
 }
 
 test "a run holds up no reader while it waits for its script" with scenarios {
-  with_tree(has_crashed: false, () => {
+  with_two_entries(has_crashed: false, () => {
     run = start_command("run db -")
     wait(1s)
     expect run_command("get db a") == CommandResult { stdout: "1\n" }
@@ -207,7 +203,7 @@ test "a run holds up no reader while it waits for its script" with scenarios {
 }
 
 test "a reader of a tree that needs no recovery changes nothing on the disk" with scenarios {
-  with_tree(has_crashed: false, () => {
+  with_two_entries(has_crashed: false, () => {
     before = main_host().edit_disk(disk => disk.changes_tried)
     for reading in Reading.all {
       expect run_command(reading.arguments) == CommandResult { stdout: reading.output }
@@ -227,10 +223,8 @@ fn expect_every_reader_to_end() {
 }
 
 test "readers answer after many runs that only flush" with scenarios {
-  with_tree(has_crashed: false, () => {
-    for _ in 0..49 {
-      expect run_command("run db -", input: "flush") == CommandResult {}
-    }
+  with_two_entries(has_crashed: false, () => {
+    for _ in 0..49 { expect run_script("flush", options: "") == CommandResult {} }
 
     expect_every_reader_to_end()
   })
@@ -242,7 +236,7 @@ const after_idle_flushes = embed "samples/idle-flushes/"
 
 test "readers answer from a log that an earlier release has padded, and change nothing"
     with scenarios {
-  with_tree(has_crashed: false, () => {
+  with_two_entries(has_crashed: false, () => {
     for (name, contents) in after_idle_flushes { write_file("db/{name}", contents) }
     before = main_host().edit_disk(disk => disk.changes_tried)
     expect_every_reader_to_end()
@@ -271,13 +265,13 @@ test "every reader ends after any spells of idle runs, and they don't make the l
   spells: Spells,
 ) with scenarios {
   set_time_limit(120s)
-  with_tree(has_crashed: false, () => {
+  with_two_entries(has_crashed: false, () => {
     for spell in spells {
-      script = "{spell.first.script}; {spell.second.script}".replace("; ", "\n")
-      for _ in 0..spell.runs { _ = run_command("run db -", input: script) }
+      script = "{spell.first.script}; {spell.second.script}"
+      for _ in 0..spell.runs { _ = run_script(script, options: "") }
     }
 
-    expect tree_files().0 is some(log) and log.size < 512
+    expect tree_files().log.size < 512
     expect_every_reader_to_end()
   })
 }
@@ -294,8 +288,7 @@ fn run_round(round: Int, crashes: Bool) {
   abandoned = keys.map(key => "bob put {key} abandoned\n").join("")
   ending = if crashes { "crash" } else { "bob abort" }
   script = "ann begin\n{committed}ann commit\nbob begin\n{abandoned}flush\n{ending}"
-  expect run_command("run db - --cache-pages 2", input: script).exit_code
-    == if crashes { 4 } else { 0 }
+  expect run_script(script, "--cache-pages 2").exit_code == if crashes { 4 } else { 0 }
 }
 
 fn scanned_round() -> Int {
@@ -311,7 +304,7 @@ fn scanned_round() -> Int {
 
 test "scans among runs and crashes each show one moment's committed entries" (crashes: [Bool; 3])
     with scenarios {
-  with_tree(has_crashed: false, () => {
+  with_two_entries(has_crashed: false, () => {
     run_round(0, crashes[0])
     simulate(only: [], () => {
       _ = tasks.all(

@@ -1,22 +1,6 @@
 // The `undo` step. These tests run the real main on a simulated machine.
 import server/scenarios { CommandResult, check_all_or_nothing, run_command, write_file }
-import ./main as pagetree
-
-fn with_tree(scene: fn()) {
-  scenarios.run(pagetree.main, autostart: false, () => {
-    expect run_command("init db --page-size 256") == CommandResult {}
-    scene()
-  })
-}
-
-// Takes a script with "; " or a newline between its steps.
-fn run_script(steps: Str, options: Str = "-q") -> CommandResult {
-  run_command("run db - {options}", input: steps.replace("; ", "\n"))
-}
-
-fn printed(lines: Str, exit_code: Int = 0) -> CommandResult {
-  CommandResult { exit_code, stdout: "{lines}\n" }
-}
+import ./commands { crashed, printed, run_script, with_tree }
 
 // These five scripts make a day's work on one tree, in this order.
 const after_a_split = """
@@ -160,11 +144,8 @@ test "after a crash and a wrong script, nothing that was taken back is there" wi
   with_tree(() => {
     for script in [after_a_split, before_an_abort, with_refusals] { _ = run_script(script) }
     _ = run_script(with_waiters, "--wait")
-    expect run_script(before_a_crash) == CommandResult {
-      ..printed("ann took back r81\nbob took back r10\nbob committed", exit_code: 4),
-      stderr: "pagetree: crashed, as asked\n",
-    }
-
+    expect run_script(before_a_crash)
+      == crashed("ann took back r81\nbob took back r10\nbob committed")
     expect run_script("ann begin; ann put r90 Never runs; ann undo r90; ann commit")
       == CommandResult {
         exit_code: 2,
@@ -295,11 +276,7 @@ test "an undo that answers a refused step changes nothing and logs nothing" with
     13: di puts k on page 1
     """
   with_tree(() => {
-    expect run_script(script, each("-q", "--wait -q")) == CommandResult {
-      ..printed(expected, exit_code: 4),
-      stderr: "pagetree: crashed, as asked\n",
-    }
-
+    expect run_script(script, each("-q", "--wait -q")) == crashed(expected)
     expect run_command("log db") == printed(log)
     expect run_command("scan db -q") == printed("j Pothole")
   })

@@ -1,24 +1,6 @@
 // `run --wait`. These tests run the real main on a simulated machine.
 import server/scenarios { CommandResult, run_command, write_file }
-import ./main as pagetree
-
-const give_way: [u8] = embed "../examples/give-way.txt"
-
-fn with_tree(scene: fn()) {
-  scenarios.run(pagetree.main, autostart: false, () => {
-    expect run_command("init db --page-size 256") == CommandResult {}
-    scene()
-  })
-}
-
-// Takes a script with "; " or a newline between its steps.
-fn run_script(steps: Str, options: Str = "-q") -> CommandResult {
-  run_command("run db - --wait {options}", input: steps.replace("; ", "\n"))
-}
-
-fn printed(lines: Str, exit_code: Int = 0) -> CommandResult {
-  CommandResult { exit_code, stdout: "{lines}\n" }
-}
+import ./commands { crashed, printed, run_script, with_tree }
 
 test "a waiting worker's steps are set aside, while others carry on" with scenarios {
   script = """
@@ -42,7 +24,7 @@ test "a waiting worker's steps are set aside, while others carry on" with scenar
     cy reads r10: Lamp replaced
     cy reads r61: Pothole
     """
-  with_tree(() => { expect run_script(script) == printed(expected) })
+  with_tree(() => { expect run_script(script, "--wait -q") == printed(expected) })
 }
 
 test "a worker whose key is taken again keeps its place, and a new wait goes last" with scenarios {
@@ -69,7 +51,7 @@ test "a worker whose key is taken again keeps its place, and a new wait goes las
     cy goes on
     cy reads a: 2
     """
-  with_tree(() => { expect run_script(script) == printed(expected) })
+  with_tree(() => { expect run_script(script, "--wait -q") == printed(expected) })
 }
 
 test "a batch that's left open frees its keys, and a step is judged when it runs" with scenarios {
@@ -89,7 +71,7 @@ test "a batch that's left open frees its keys, and a step is judged when it runs
     cy rolled back, since the batch was left open
     """
   with_tree(() => {
-    expect run_script(script) == printed(expected, exit_code: 1)
+    expect run_script(script, "--wait -q") == printed(expected, exit_code: 1)
     expect run_command("scan db") == printed("r81 Blocked drain")
   })
 }
@@ -102,7 +84,9 @@ test "a step that's refused for another reason doesn't wait" with scenarios {
     bob committed
     ann rolled back, since the batch was left open
     """
-  with_tree(() => { expect run_script(script) == printed(expected, exit_code: 1) })
+  with_tree(() => {
+    expect run_script(script, "--wait -q") == printed(expected, exit_code: 1)
+  })
 }
 
 test "the worker that would close a circle gives way, and tries again" with scenarios {
@@ -126,7 +110,7 @@ test "the worker that would close a circle gives way, and tries again" with scen
     r50 Fallen tree across the cycle path
     """
   with_tree(() => {
-    expect run_command("run db - --wait", input: give_way) == printed(expected)
+    expect run_command("run db examples/give-way.txt --wait") == printed(expected)
     expect run_command("scan db") == printed(entries)
   })
 }
@@ -168,12 +152,8 @@ test "a crash loses what's set aside, and the attempt that gave way" with scenar
     cy committed
     """
   with_tree(() => {
-    _ = run_script("bob begin; bob put r10 Lamp replaced; bob commit")
-    expect run_script(script) == CommandResult {
-      ..printed(expected, exit_code: 4),
-      stderr: "pagetree: crashed, as asked\n",
-    }
-
+    _ = run_script("bob begin; bob put r10 Lamp replaced; bob commit", "--wait -q")
+    expect run_script(script, "--wait -q") == crashed(expected)
     expect run_command("scan db -q") == printed("r10 Lamp replaced\nr92 Kept")
   })
 }
@@ -196,8 +176,8 @@ test "a batch that's tried again repeats its reads" with scenarios {
     bob committed
     """
   with_tree(() => {
-    _ = run_script("cy begin; cy put r92 Kept; cy commit")
-    expect run_script(script) == printed(expected)
+    _ = run_script("cy begin; cy put r92 Kept; cy commit", "--wait -q")
+    expect run_script(script, "--wait -q") == printed(expected)
   })
 }
 
@@ -222,7 +202,9 @@ test "only the open batch is tried again, with the steps that were refused" with
     ann finds no b
     ann committed
     """
-  with_tree(() => { expect run_script(script) == printed(expected, exit_code: 1) })
+  with_tree(() => {
+    expect run_script(script, "--wait -q") == printed(expected, exit_code: 1)
+  })
 }
 
 test "a holder that gives way in its turn hasn't ended its batch" with scenarios {
@@ -244,7 +226,7 @@ test "a holder that gives way in its turn hasn't ended its batch" with scenarios
     ann tries again
     ann committed
     """
-  with_tree(() => { expect run_script(script) == printed(expected) })
+  with_tree(() => { expect run_script(script, "--wait -q") == printed(expected) })
 }
 
 const crew: List<Text> = ["ann", "bob", "cy", "di"]
@@ -302,7 +284,7 @@ test "a crash at each record of giving way leaves only whole batches" with scena
   with_tree(() => {
     records = each(1..=18)
     outcome =
-      run_command("run db - --wait -q --cache-pages 1 --crash-after {records}", input: give_way)
+      run_command("run db examples/give-way.txt --wait -q --cache-pages 1 --crash-after {records}")
     expect outcome.exit_code == 4
 
     // Bob's commit is the run's 13th record, and Ann's is its last.
