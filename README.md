@@ -273,12 +273,12 @@ Proved:
 Only tested:
 - That those steps add up: the whole tree stays sound, a rollback leaves the entries as if its batch
   had never been, a change that was taken back is never committed, and after recovery the tree holds
-  exactly the committed entries. src/model.tests makes random interleavings, with undos among their
+  exactly the committed entries. src/engine_model.tests makes random interleavings, with undos among their
   steps, and compares every read, rollback and recovery with a plain model, through
   crashes, torn writes, failed syncs, crashes during recovery, losses of the log's end and wrong
   page files. It uses pages of 256 to 65,536 bytes, and keys outside ASCII.
 - That a run with `--wait` ends with every step taken, who gives way, who goes on next, and that the
-  tree is as if the committed batches had been made one at a time. src/scheduler.tests compares random
+  tree is as if the committed batches had been made one at a time. src/run_model.tests compares random
   scripts' output and entries with a plain model, through crashes too. test/wait.sh sets aside 200,000
   steps, and has 200,000 workers wait for one key and 100,000 wait in a chain.
 - That an `undo` answers the same step whatever was refused. That model reads it from the script

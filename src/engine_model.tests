@@ -1,5 +1,5 @@
-// Long random interleavings, with crashes and disk faults, compared with a model that has no pages
-// and no log.
+// Long random interleavings of the engine's calls, with crashes and disk faults, compared with a
+// model that has no pages and no log.
 import io
 import random { Rng }
 import system { FakeDisk }

@@ -1,10 +1,14 @@
-// Random scripts, compared with a slow model that has no pages, no log and no lines of waiters.
+// Runs of random scripts, with and without `--wait`, compared with a slow model that has no pages,
+// no log and no lines of waiters.
 import random { Rng }
 import system { FakeDisk, FakeStdout, Stdout }
+import ./engine
 import ./helpers { Transcript }
 import ./node { KeyRange }
 import ./page { Layout }
 import ./pager { Crashed, RecordCount }
+import ./runner
+import ./scheduler
 import ./script { Script }
 import ./trace { Trace }
 
@@ -222,7 +226,7 @@ fn run_lines(
   var store = engine.open("db", engine.Settings { cache_pages: 2 + rng.below(8), crash_after })
   scripts = [Script { name: "random", text }]
   steps = script.schedule(scripts, none)
-  if can_wait { run(edit store, steps) } else { runner.run(edit store, steps) }
+  if can_wait { scheduler.run(edit store, steps) } else { runner.run(edit store, steps) }
 }
 
 fn printed_lines() -> List<Text> { Stdout.out.utf8_lossy().lines().map(line => copy line) }
