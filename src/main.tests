@@ -3,7 +3,7 @@ import server/scenarios {
   CommandResult, check_all_or_nothing, check_concurrent, power_loss, read_file_bytes, remove_file,
   run_command, write_file,
 }
-import ./commands { crashed, failure, run_script, tree_files, with_tree }
+import ./commands { crashed, failure, printed, run_script, tree_files, with_tree }
 
 // The files that examples/key-moved.txt and crash.txt left, in the last release whose trees had no
 // id.
@@ -42,6 +42,79 @@ test "the trace explains a recovery" with scenarios {
     expect scan.stderr.contains("undo cy r40: original page 2 has no room for the old value")
     expect scan.stdout.lines().map(line => line[..3]).join(" ") == "r20 r30 r35 r40 r45 r60"
     expect run_command("recover db") == CommandResult { stdout: "nothing is left to recover\n" }
+  })
+}
+
+test "a rollback that a crash cuts short is finished by recovery, and the tree goes on"
+    with scenarios {
+  script = """
+    ann begin; ann put r10 Broken lamp on the corner of Mill Lane
+    ann put r50 Fallen tree across the cycle path
+    bob begin; bob put r20 Flooded underpass by the station
+    bob put r30 Loose paving outside the library; bob commit; ann abort
+    """
+  run = """
+      split page 1: keys from r20 move to page 2 (finished action, record 10)
+    bob committed
+      roll back ann: 2 changes to undo
+      undo ann r50: original page 1 now covers [..r20), so search from the root
+      undo ann r50: removed from page 2, found by search
+    """
+  recovery = """
+      recovery: 10 records to redo after the checkpoint at record 3
+      redo 4: ann begins
+      redo 5: whole copy of page 1, in case the page file's is torn
+      redo 6: ann puts r10 on page 1
+      redo 7: ann puts r50 on page 1
+      redo 8: bob begins
+      redo 9: bob puts r20 on page 1
+      redo 10: split page 1: keys from r20 move to page 2 (finished action)
+      redo 11: bob puts r30 on page 2
+      redo 12: bob commits
+      redo 13: ann undoes r50 on page 2
+      recovery: ann has no commit record, so roll it back
+      roll back ann: 1 change to undo, after 1 undone before the crash
+      undo ann r10: removed from its original page 1, where the key still belongs and the change fits
+      recovery: done
+    nothing is left to recover
+    """
+  pages = """
+    page 3 [..) branch
+      page 1 [..r20) empty leaf
+      page 2 [r20..) leaf: r20 r30
+    2 entries, 2 leaves, 1 branch, 0 free pages, height 2
+    """
+  with_tree(() => {
+    expect run_script(script, "--crash-after 10") == crashed(run)
+    expect run_command("recover db") == printed(recovery)
+    expect run_command("tree db") == printed(pages)
+    expect run_script("compact", "--cache-pages 1")
+      == printed("  merge page 2: keys from r20 move to page 1 (finished action, record 17)")
+
+    write_file("a.txt", "cy begin\ncy put r40 Graffiti\ncy commit\n")
+    write_file("b.txt", "# Cy again\ncy get r20\n")
+    expect run_command("run db a.txt b.txt")
+      == failure(2, "b.txt:2: this worker is already in a.txt")
+    expect run_command("check db")
+      == printed("2 entries, 1 leaf, 0 branches, 2 free pages, height 1")
+    expect run_command("scan db --from r20 --before r30")
+      == printed("r20 Flooded underpass by the station")
+  })
+}
+
+test "a reader's trace is a recovery's, on standard error, unless it's quiet" with scenarios {
+  with_tree(() => {
+    _ = run_script("ann begin; ann put a 1; ann commit; bob begin; bob put a 2; flush; crash")
+    files = tree_files()
+    write_file("copy/log", files.log)
+    write_file("copy/pages", files.pages)
+    trace = run_command("recover copy").stdout.replace("nothing is left to recover\n", "")
+    expect trace.contains("  roll back bob")
+
+    (option, stderr) = each(("", trace), ("-q", ""))
+    reader = run_command("{each("scan db", "get db a", "tree db", "check db")} {option}")
+    expect reader.exit_code == 0 and reader.stderr == stderr
+    expect not reader.stdout.contains("recovery")
   })
 }
 
@@ -124,6 +197,15 @@ test "a mistake anywhere in a script changes nothing" with scenarios {
     expect run_command("run db examples/key-moved.txt x")
       == failure(2, "\"x\": no such file or folder")
     expect run_command("scan db") == CommandResult {}
+  })
+}
+
+test "messages name a tree's folder as they always have" with scenarios {
+  with_tree(() => {
+    slash = each("", "/")
+    expect run_command("init db{slash}") == failure(3, "\"db{slash}\": it already exists")
+    expect run_command("{each("scan", "log", "recover")} other{slash}")
+      == failure(3, "\"other{slash}/\": no such file or folder")
   })
 }
 
