@@ -66,47 +66,54 @@ table Exit       | code: u8 {
   crashed        | 4
 }
 
-type TraceOutput = hidden | stdout
+// A reader keeps a recovery's trace out of its own output. Printing may block, so it also holds the
+// lines back until it no longer has the tree to itself.
+type TraceOutput = hidden | stdout | held_for_stderr
+
+fn trace_output(options: Options) -> TraceOutput {
+  if options.quiet { return :hidden }
+  match options.command {
+    :init(_, _) | :log(_) => :hidden
+    :run(_, _, _) | :recover(_, _) => :stdout
+    :scan(_, _) | :get(_, _) | :tree(_) | :check(_) => :held_for_stderr
+  }
+}
 
 TraceOutput is Trace {
   fn note(self, event: Event) {
     match self {
       :hidden => {}
-      :stdout => Console.print("  {event.explanation()}")
+      :stdout => Console.print(trace_line(event))
+      :held_for_stderr => Held.add(trace_line(event))
     }
   }
 }
 
-fn trace_output(options: Options) -> TraceOutput {
-  if options.quiet { return :hidden }
-  match options.command {
-    :init(_, _) => :hidden
-    :run(_, _, _) | :recover(_, _) => :stdout
-    :scan(_, _) | :get(_, _) | :tree(_) | :check(_) | :log(_) => :hidden  // See `open_reader`.
-  }
+fn trace_line(event: Event) -> Text { "  {event.explanation()}" }
+
+port Held = HeldLines { add, take_all }
+
+type HeldLines { text: Text = "" }
+
+fn HeldLines.add(edit self, line: Str) {
+  if not @text.is_empty() { @text.add("\n") }
+  @text.add(line)
 }
 
-type HeldTrace { text: Text = "" }
+fn HeldLines.take_all(edit self) -> Text { replace(edit @text, "") }
 
-HeldTrace is Trace {
-  fn note(edit self, event: Event) { @text.add("  {event.explanation()}\n") }
+fn print_held_trace() {
+  text = Held.take_all()
+  if not text.is_empty() { io.print_error(text) }
 }
 
-fn HeldTrace.print(take self) {
-  if @text.strip_suffix("\n") is some(lines) { io.print_error(lines) }
-}
-
-// A reader may have to recover first, and keeps that trace out of its output. Printing it may
-// block, so that's put off until the reader no longer has the tree to itself.
-fn open_reader(folder: cli.File, is_quiet: Bool) -> Reader {
-  if is_quiet { return engine.open_to_read(folder.path()) }
-  var held = HeldTrace {}
-  reader = with Trace = edit held { engine.open_to_read(folder.path()) } catch e {
-    held.print()
+fn open_reader(folder: cli.File) -> Reader {
+  reader = engine.open_to_read(folder.path()) catch e {
+    print_held_trace()
     fail e
   }
 
-  held.print()
+  print_held_trace()
   reader
 }
 
@@ -138,7 +145,7 @@ fn run_scripts(folder: Path, files: [cli.FileOrDash], options: RunOptions) -> Ex
   if refused == 0 { :done } else { :refused }
 }
 
-fn execute(command: Command, is_quiet: Bool) -> Exit {
+fn execute(command: Command) -> Exit {
   // A command opens one folder. Apart from making that, it changes files only through what's open.
   claim io.Folder.open_to_edit.calls.size <= 1
   claim never uses files except [
@@ -162,20 +169,20 @@ fn execute(command: Command, is_quiet: Bool) -> Exit {
       Console.print("nothing is left to recover")
     }
     :scan(folder, options) => {
-      var reader = open_reader(folder, is_quiet)
+      var reader = open_reader(folder)
       range = KeyRange { low: options.from else "", high: options.before }
       reader.scan(range, (key, value) => Console.print("{key} {value}"))
     }
     :get(folder, key) => {
-      var reader = open_reader(folder, is_quiet)
+      var reader = open_reader(folder)
       Console.print(reader.lookup(key) else return report(:refused, "there's no key {key}"))
     }
     :tree(folder) => {
-      var reader = open_reader(folder, is_quiet)
+      var reader = open_reader(folder)
       inspect.print_tree(edit reader)
     }
     :check(folder) => {
-      var reader = open_reader(folder, is_quiet)
+      var reader = open_reader(folder)
       inspect.print_summary(reader.survey((_, _) => {}))
     }
     :log(folder) => inspect.print_log(folder.path())
@@ -186,8 +193,8 @@ fn execute(command: Command, is_quiet: Bool) -> Exit {
 
 fn main() -> u8 {
   options = cli.read<Options>("pagetree") catch e { return cli.report(e) }
-  with Trace = trace_output(options) {
-    exit = execute(options.command, options.quiet) catch e {
+  with Held = HeldLines {}, Trace = trace_output(options) {
+    exit = execute(options.command) catch e {
       match e {
         script.Invalid(invalid) => report(:bad_input, invalid.message())
         io.Error(error) => report(:storage_failed, "{error}")
