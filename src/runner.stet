@@ -4,15 +4,22 @@ import ./pager { Crashed }
 import ./script { Directive, Request, Step }
 import ./unanswered { Unanswered }
 
+// What a run remembers of the requests so far, with or without `--wait`.
+pub type Runner { unanswered: Unanswered = Unanswered.new(), pub readonly refusals: Int = 0 }
+
+// What a request that was served means for the workers who may be waiting.
+pub type Effect = took_back(key: Text) | ended_batch | freed_nothing
+
+pub fn Runner.new() -> Runner { Runner {} }
+
 // Returns the number of steps that were refused. Batches that are left open are rolled back.
 pub fn run(edit engine: Engine, steps: [Step]) -> Int {
-  var unanswered = Unanswered.new(), refused = 0
+  var runner = Runner.new()
   for step in steps {
     match step {
       :request(worker, request) => {
-        serve(edit engine, edit unanswered, worker, request) catch Refusal(refusal) {
-          refuse(edit unanswered, worker, request, refusal)
-          refused += 1
+        _ = runner.serve(edit engine, worker, request) catch Refusal(refusal) {
+          runner.refuse(worker, request, refusal)
         }
       }
       :directive(directive) => obey(edit engine, directive)
@@ -21,7 +28,7 @@ pub fn run(edit engine: Engine, steps: [Step]) -> Int {
 
   for worker in engine.active_workers() { roll_back_left_open(edit engine, worker) }
   engine.checkpoint()
-  refused
+  runner.refusals
 }
 
 pub fn obey(edit engine: Engine, directive: Directive) {
@@ -38,9 +45,11 @@ pub fn roll_back_left_open(edit engine: Engine, worker: Str) {
   Console.print("{worker} rolled back, since the batch was left open")
 }
 
-pub fn serve(edit engine: Engine, edit unanswered: Unanswered, worker: Str, request: Request) {
+// If this fails with a Refusal, the caller either passes that to `refuse` or tries again later.
+pub fn Runner.serve(edit self, edit engine: Engine, worker: Str, request: Request) -> Effect {
   claim before acknowledge_commit(who) { Engine.commit(_, who) returned _ }
 
+  var effect = Effect.freed_nothing
   match request {
     :begin => engine.begin(worker)
     :put(key, value) => engine.set(worker, key, value)
@@ -50,20 +59,25 @@ pub fn serve(edit engine: Engine, edit unanswered: Unanswered, worker: Str, requ
       none => Console.print("{worker} finds no {key}")
     }
     :undo => {
-      if unanswered.newest(worker) is some(:refused) { fail Refusal.step_was_refused }
-      Console.print("{worker} took back {engine.take_back(worker)}")
+      if @unanswered.newest(worker) is some(:refused) { fail Refusal.step_was_refused }
+      key = engine.take_back(worker)
+      Console.print("{worker} took back {key}")
+      effect = :took_back(key)
     }
     :commit => {
       engine.commit(worker)
       acknowledge_commit(worker)
+      effect = :ended_batch
     }
     :abort => {
       engine.abort(worker)
       Console.print("{worker} rolled back")
+      effect = :ended_batch
     }
   }
 
-  unanswered.note(worker, request, :served)
+  @unanswered.note(worker, request, :served)
+  effect
 }
 
 fn acknowledge_commit(worker: Str) {
@@ -71,8 +85,9 @@ fn acknowledge_commit(worker: Str) {
   _ = Stdout.flush()  // Otherwise a kill could hide many commits that were made.
 }
 
-pub fn refuse(edit unanswered: Unanswered, worker: Str, request: Request, refusal: Refusal) {
-  unanswered.note(worker, request, :refused)
+pub fn Runner.refuse(edit self, worker: Str, request: Request, refusal: Refusal) {
+  @unanswered.note(worker, request, :refused)
+  @refusals += 1
   Console.print("{worker} can't {summary(request)}: {reason(refusal)}")
 }
 

@@ -2,21 +2,19 @@
 import sorted { SortedSet }
 import ./backlog { Backlog }
 import ./engine { Engine, Refusal }
-import ./runner
+import ./runner { Runner }
 import ./script { Request, Step }
-import ./unanswered { Unanswered }
 import ./waits { Wait, Waits }
 
 type Scheduler {
   backlogs: Map<Text, Backlog> = Map(),
   waits: Waits = Waits.new(),
-  unanswered: Unanswered = Unanswered.new(),
-  refused: Int = 0,
+  runner: Runner = Runner.new(),
 }
 
 // Returns the number of refusals. Batches that are left open are rolled back.
 pub fn run(edit engine: Engine, steps: [Step]) -> Int {
-  claim before runner.refuse(_, _, _, refusal) { refusal is not :held_by(_) }
+  claim before Runner.refuse(_, _, _, refusal) { refusal is not :held_by(_) }
   claim if succeeds { engine.batches.open.is_empty() }
 
   var scheduler = Scheduler {}
@@ -33,7 +31,7 @@ pub fn run(edit engine: Engine, steps: [Step]) -> Int {
 
   scheduler.finish(edit engine)
   engine.checkpoint()
-  scheduler.refused
+  scheduler.runner.refusals
 }
 
 // Takes the worker's steps until none is left, or it has to wait.
@@ -57,29 +55,30 @@ fn Scheduler.take_steps(edit self, edit engine: Engine, worker: Str) {
 fn Scheduler.try_step(edit self, edit engine: Engine, worker: Str, request: Request) {
   // The worker moves past the step just if it was served or refused, and otherwise waits.
   claim if succeeds {
-    if runner.serve returned _ or runner.refuse called {
+    if Runner.serve returned _ or Runner.refuse called {
       Backlog.advance.calls.size == 1
     } else {
       Backlog.advance never called and @waits.is_waiting(worker)
     }
   }
 
-  is_undo = request is :undo and engine.batches.open.has(worker)
-  to_take_back = if is_undo { engine.batches.next_to_undo(worker) } else { none }
-  runner.serve(edit engine, edit @unanswered, worker, request) catch Refusal(refusal) {
+  effect = @runner.serve(edit engine, worker, request) catch Refusal(refusal) {
     if refusal is :held_by(holder) {
       key = request.key() else panic("only a step on a key can find it held")
       @wait_or_give_way(edit engine, worker, key, holder)
       return
     }
 
-    runner.refuse(edit @unanswered, worker, request, refusal)
-    @refused += 1
+    @runner.refuse(worker, request, refusal)
+    :freed_nothing
   }
 
   @backlogs[worker].advance()
-  if to_take_back is some(change) { @waits.recheck_key(worker, change.key) }
-  if request is :commit | :abort { @waits.end_batch(worker) }
+  match effect {
+    :took_back(key) => @waits.recheck_key(worker, key)
+    :ended_batch => @waits.end_batch(worker)
+    :freed_nothing => {}
+  }
 }
 
 fn Scheduler.wait_or_give_way(edit self, edit engine: Engine, worker: Str, key: Str, holder: Str) {
