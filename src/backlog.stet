@@ -35,7 +35,7 @@ pub fn Backlog.advance(edit self) {
   is_batch_open = match @steps[@taken] {
     :begin => true
     :commit | :abort => false
-    :put(_, _) | :delete(_) | :get(_) | :undo => @settled < @taken
+    :put(_, _) | :delete(_) | :get(_) | :take_back => @settled < @taken
   }
 
   @taken += 1

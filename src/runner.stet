@@ -58,7 +58,7 @@ pub fn Runner.serve(edit self, edit engine: Engine, worker: Str, request: Reques
       some(value) => Console.print("{worker} reads {key}: {value}")
       none => Console.print("{worker} finds no {key}")
     }
-    :undo => {
+    :take_back => {
       if @unanswered.newest(worker) is some(:refused) { fail Refusal.step_was_refused }
       key = engine.take_back(worker)
       Console.print("{worker} took back {key}")
@@ -97,7 +97,7 @@ fn summary(request: Request) -> Text {
     :put(key, _) => "put {key}"
     :delete(key) => "delete {key}"
     :get(key) => "get {key}"
-    :undo => "undo"
+    :take_back => "undo"
     :commit => "commit"
     :abort => "abort"
   }

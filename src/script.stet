@@ -1,19 +1,21 @@
 // The language of scripts, and how several are interleaved. README.md describes each step.
 import random
 
+// Scripts spell `take_back` as `undo`. In the code, to undo is to reverse one change, which a
+// rollback does too.
 pub type Request =
   | begin
   | put(key: Str, value: Str)
   | delete(key: Str)
   | get(key: Str)
-  | undo
+  | take_back
   | commit
   | abort
 
 pub fn Request.key(self) -> Str? {
   match self {
     :put(key, _) | :delete(key) | :get(key) => key
-    :begin | :undo | :commit | :abort => none
+    :begin | :take_back | :commit | :abort => none
   }
 }
 
@@ -124,7 +126,7 @@ fn parse_request(text: Str) -> Request? {
   if operands.is_empty() {
     return match verb {
       "begin" => :begin
-      "undo" => :undo
+      "undo" => :take_back
       "commit" => :commit
       "abort" => :abort
       else => none

@@ -4,7 +4,7 @@ test "each kind of line is read" {
   expect parse_line("ann put r1") == Step.request("ann", :put("r1", ""))
   expect parse_line("ann delete r1") == Step.request("ann", :delete("r1"))
   expect parse_line("ann get r1") == Step.request("ann", :get("r1"))
-  expect parse_line("ann undo") == Step.request("ann", :undo)
+  expect parse_line("ann undo") == Step.request("ann", :take_back)
   expect parse_line("ann commit") == Step.request("ann", :commit)
   expect parse_line("ann abort") == Step.request("ann", :abort)
   expect parse_line("crash") == Step.directive(:crash)

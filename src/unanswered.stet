@@ -17,7 +17,7 @@ pub fn Unanswered.note(edit self, worker: Str, request: Request, outcome: Outcom
     // A batch that's tried again starts afresh here too.
     :begin => if outcome is :served { @by_worker[worker] = [] }
     :put(_, _) | :delete(_) => if edit @by_worker.get(worker) is some(steps) { steps.push(outcome) }
-    :undo => if edit @by_worker.get(worker) is some(steps) { _ = steps.pop() }
+    :take_back => if edit @by_worker.get(worker) is some(steps) { _ = steps.pop() }
     :commit | :abort => _ = @by_worker.swap_remove(worker)
     :get(_) => {}
   }
