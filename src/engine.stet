@@ -7,24 +7,14 @@ import ./batches { Batch, Batches, Change }
 import ./node { KeyRange }
 import ./page { Layout, Page }
 import ./page_file { PageFile }
-import ./pager { CachePages, Pager, RecordCount }
+import ./pager { Pager, RecordCount }
 import ./record { Record, Write }
+import ./sizing { Sizing }
 import ./survey { Position, Summary }
 import ./trace { Trace }
 import ./tree
 import ./undo
 import ./wal { History, LogFile, Logged, Wal }
-
-// Unless its size is set, the cache starts with this many pages, and grows to keep changed ones.
-const default_cache_pages = 4096
-const max_cache_bytes = 1 << 30
-
-pub data Settings {
-  cache_pages: CachePages? = none,
-  checkpoint_bytes: Size = 32 << 20,     // the log's growth before it's started over
-  max_checkpoint_bytes: Size = 1 << 30,  // the same, when changes are spread over many pages
-  crash_after: RecordCount? = none,      // see `Pager.crash_after`
-}
 
 // Why a step wasn't taken. Nothing has changed, and an open batch stays open.
 pub type Refusal =
@@ -37,12 +27,7 @@ pub type Refusal =
   | key_too_long(max_size: Int)
   | entry_too_large(max_size: Int)
 
-pub type Engine {
-  pager: Pager,
-  pub readonly batches: Batches,
-  settings: Settings = Settings {},
-  lock: io.Lock,
-}
+pub type Engine { pager: Pager, pub readonly batches: Batches, lock: io.Lock }
 
 // A command looks its folder's name up just once, since the name may come to mean another tree.
 pub fn open_folder(path: Path) -> io.Folder { io.Folder.open_to_edit("{path}/") }
@@ -51,17 +36,17 @@ pub fn create(path: Path, layout: Layout) {
   io.make_folders(path)
   folder = open_folder(path)
   lock = folder.lock()
-  _engine = open_locked(pager.create(folder, layout), lock, Settings {})
+  _engine = open_locked(pager.create(folder, layout), lock)
 }
 
 // Waits until no other Engine or Reader has the folder open, and recovers if that's needed.
-pub fn open(path: Path, settings: Settings = Settings {}) -> Engine {
+pub fn open(path: Path, sizing: Sizing = Sizing {}, crash_after: RecordCount? = none) -> Engine {
   claim if succeeds { result.batches.open.is_empty() and open_locked returned _ }
-  claim before open_locked(_, _, _) { took_exclusive_lock() }
+  claim before open_locked(_, _, _, _) { took_exclusive_lock() }
 
   folder = open_folder(path)
   lock = folder.lock()
-  open_locked(folder, lock, settings)
+  open_locked(folder, lock, sizing, crash_after)
 }
 
 // Whether the latest lock that was asked for is an exclusive one, and was granted.
@@ -70,7 +55,12 @@ spec fn took_exclusive_lock() -> Bool {
 }
 
 // The caller hands over the folder's exclusive lock.
-fn open_locked(take folder: io.Folder, take lock: io.Lock, settings: Settings) -> Engine {
+fn open_locked(
+  take folder: io.Folder,
+  take lock: io.Lock,
+  sizing: Sizing = Sizing {},
+  crash_after: RecordCount? = none,
+) -> Engine {
   claim if succeeds { result.batches.open.is_empty() }
 
   // Recovery is skipped only if the log has nothing to redo or undo, and it starts from the batches
@@ -84,19 +74,17 @@ fn open_locked(take folder: io.Folder, take lock: io.Lock, settings: Settings) -
 
   claim before Engine.recover(opened, given) { identical(opened.batches, given.checkpoint.batches) }
 
-  (pages, history) = pager.open(folder, settings.cache_pages else default_cache_pages)
-  var engine = Engine { pager: pages, batches: history.checkpoint.batches, settings, lock }
-  if settings.cache_pages is none {
-    engine.pager.let_cache_grow(max_cache_bytes / engine.pager.layout.page_size)
-  }
-
-  if settings.crash_after is some(count) { engine.pager.crash_after(count) }
+  (pages, history) = pager.open(folder, sizing)
+  var engine = Engine { pager: pages, batches: history.checkpoint.batches, lock }
+  if crash_after is some(count) { engine.pager.crash_after(count) }
   if not history.is_clean() { engine.recover(history) }
   engine
 }
 
 // Recovers if that's needed, and closes the tree again.
-pub fn recover(path: Path, settings: Settings = Settings {}) { _engine = open(path, settings) }
+pub fn recover(path: Path, crash_after: RecordCount? = none) {
+  _engine = open(path, crash_after: crash_after)
+}
 
 // Closes the tree, and gives up its lock.
 fn Engine.into_folder(take self) -> io.Folder { (take @pager).into_folder() }
@@ -354,15 +342,7 @@ fn Engine.log(edit self, record: Record) {
 
   _ = @pager.log(record)
   @track(record)
-  if @pager.wal.growth >= @checkpoint_interval() { @checkpoint() }
-}
-
-// A checkpoint waits until the log has grown by about what it will cost, or checkpoints would take
-// most of a run's time. It copies the open batches. It also writes each page that has changed,
-// which the next change then copies to the log again.
-fn Engine.checkpoint_interval(self) -> Int {
-  for_pages = min(2 * @pager.copied_pages * @pager.layout.page_size, @settings.max_checkpoint_bytes)
-  max(@settings.checkpoint_bytes, max(for_pages, @pager.wal.checkpoint_size))
+  if @pager.is_checkpoint_due() { @checkpoint() }
 }
 
 // Whether the batches have changed just as the record says.

@@ -6,9 +6,9 @@ with Trace = Transcript {}, Fs, Disk, FileInfo, FileControl = FakeDisk.new()
 // With a key of one letter, this fills exactly half a page.
 const half_page = "v".repeat(73)
 
-fn empty_engine() -> Engine {
+fn empty_engine(sizing: Sizing = Sizing {}) -> Engine {
   create("db", Layout { page_size: 256 })
-  open("db")
+  open("db", sizing)
 }
 
 // Opens a batch that gives each of the keys the same value.
@@ -197,8 +197,7 @@ fn Engine.checkpoints_during(edit self, changes: Int) -> List<(Int, Int)> {
 }
 
 test "the log starts over at its limit, or at the size of its checkpoint if that's more" {
-  create("db", Layout { page_size: 256 })
-  var engine = open("db", Settings { checkpoint_bytes: 1000 })
+  var engine = empty_engine(Sizing { checkpoint_bytes: 1000 })
   checkpoints = engine.checkpoints_during(1000)
   expect checkpoints.count(((_, size)) => size < 1000) >= 2
   expect checkpoints.count(((_, size)) => size > 2000) >= 2
@@ -211,9 +210,8 @@ test "the log starts over at its limit, or at the size of its checkpoint if that
 }
 
 test "the log may grow by twice the pages that it has had to copy, up to a limit" {
-  create("db", Layout { page_size: 256 })
   (max_checkpoint_bytes, limit) = each((1 << 20, 2 * 5 * 256), (2000, 2000))
-  var engine = open("db", Settings { checkpoint_bytes: 1000, max_checkpoint_bytes })
+  var engine = empty_engine(Sizing { checkpoint_bytes: 1000, max_checkpoint_bytes })
   engine.save("bob", "a b c d e f")
   expect engine.leaves() == "1:a 2:b 4:c 5:d 6:ef"
   engine.checkpoint()
@@ -271,11 +269,10 @@ test "a split survives a crash once its record is synced, and not before" {
 }
 
 test "compact starts no checkpoint, however much it logs" {
-  var engine = empty_engine()
+  var engine = empty_engine(Sizing { checkpoint_bytes: 1, max_checkpoint_bytes: 1 })
   engine.start("ann", "a b c")
   engine.roll_back("ann")
   engine.checkpoint()
-  engine.settings = Settings { checkpoint_bytes: 1, max_checkpoint_bytes: 1 }
   engine.compact()
   expect engine.leaves() == "1:"
   expect engine.pager.wal.growth > engine.pager.wal.checkpoint_size
@@ -333,7 +330,7 @@ test "a recovery that crashed goes on from its last undo" {
   engine.start("ann", "a c")
   engine.save("bob", "d")
   crash(engine)
-  expect open("db", Settings { crash_after: 1 }) fails pager.Crashed {}
+  expect open("db", crash_after: 1) fails pager.Crashed {}
 
   engine = open("db")
   expect engine.leaves() == "1: 2:d"
@@ -348,7 +345,7 @@ test "recovery counts only the changes that weren't taken back" {
   _ = engine.take_back("ann")
   engine.save("bob", "c", "kept")
   crash(engine)
-  expect open("db", Settings { crash_after: 1 }) fails pager.Crashed {}
+  expect open("db", crash_after: 1) fails pager.Crashed {}
   expect Trace.lines.any(line => line.ends_with(": ann takes back c on page 1"))
   expect Trace.lines.has("roll back ann: 2 changes to undo")
 

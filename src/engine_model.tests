@@ -4,11 +4,12 @@ import io
 import random { Rng }
 import system { FakeDisk }
 import ./damage { Damage }
-import ./engine { Engine, Refusal, Settings }
+import ./engine { Engine, Refusal }
 import ./helpers { Transcript }
 import ./node { KeyRange }
 import ./page { Layout, PageSize }
-import ./pager { Crashed }
+import ./pager { Crashed, RecordCount }
+import ./sizing { Sizing }
 import ./trace { Trace }
 
 with Trace = Transcript {}, Fs, Disk, FileInfo, FileControl = FakeDisk.new()
@@ -183,16 +184,16 @@ fn Trial.check_recovered(edit self, edit store: Engine) {
 }
 
 // Recovers, works for a while, and then drops the engine without warning.
-fn Trial.session(edit self, settings: Settings, steps: Int) {
-  var store = engine.open("db", settings)
+fn Trial.session(edit self, sizing: Sizing, steps: Int, crash_after: RecordCount? = none) {
+  var store = engine.open("db", sizing, crash_after)
   @check_recovered(edit store)
   for _ in 0..steps { @step(edit store) }
   _ = @check_leaves(edit store)
 }
 
-fn Trial.random_settings(edit self) -> Settings {
-  Settings {
-    cache_pages: [2, 8, 1000][@rng.below(3)],
+fn Trial.random_sizing(edit self) -> Sizing {
+  Sizing {
+    cache: :fixed([2, 8, 1000][@rng.below(3)]),
     checkpoint_bytes: [500, 5000, 1 << 20][@rng.below(3)],
     max_checkpoint_bytes: [500, 500, 1 << 20][@rng.below(3)],
   }
@@ -200,8 +201,8 @@ fn Trial.random_settings(edit self) -> Settings {
 
 test "a long run meets every kind of undo, and agrees with the model" {
   var trial = Trial.new(1)
-  for _ in 0..8 { trial.session(Settings {}, 700) }
-  trial.session(Settings {}, 0)
+  for _ in 0..8 { trial.session(Sizing {}, 700) }
+  trial.session(Sizing {}, 0)
   for words in ["still belongs", "now covers", "no room", "was freed", "no longer a leaf"] {
     expect Trace.lines.any(line => line.contains(words))
   }
@@ -211,10 +212,10 @@ fn Trial.run_with_crashes(edit self) {
   for round in 0..12 {
     // Every other crash comes early enough to interrupt the recovery from the one before.
     crash_after = 1 + @rng.below(if round % 2 == 0 { 150 } else { 10 })
-    @session(Settings { ..@random_settings(), crash_after }, 150) catch Crashed(_) {}
+    @session(@random_sizing(), 150, crash_after) catch Crashed(_) {}
   }
 
-  @session(Settings {}, 0)
+  @session(Sizing {}, 0)
 }
 
 fn Trial.run_with_disk_faults(edit self) {
@@ -223,14 +224,14 @@ fn Trial.run_with_disk_faults(edit self) {
     is_power_cut = @rng.below(2) == 0
     delay = @rng.below(80)
     if is_power_cut { Disk.power_loss_after = delay } else { Disk.failing_changes = [delay] }
-    @session(@random_settings(), 100) catch io.Error(_) {}
+    @session(@random_sizing(), 100) catch io.Error(_) {}
     if is_power_cut { Disk.restart(@rng.below(1000)) }
     Disk.power_loss_after = -1
     Disk.failing_changes = []
   }
 
   Disk.restart(@rng.below(1000))
-  @session(Settings {}, 0)
+  @session(Sizing {}, 0)
 }
 
 test "a crash after any record leaves the committed entries" (seed: Int) {
@@ -264,8 +265,8 @@ test "a log that has lost its end is reported, or else leaves an earlier commit'
 ) {
   set_time_limit(120s)
   var trial = Trial.new(seed), logs = List<List<u8>>(), states = List<Map<Text, Text>>()
-  trial.session(Settings {}, 60)
-  var store = engine.open("db", trial.random_settings())
+  trial.session(Sizing {}, 60)
+  var store = engine.open("db", trial.random_sizing())
   trial.check_recovered(edit store)
   for _ in 0..=trial.rng.below(60) {
     logs.push(io.read("db/log"))
@@ -295,9 +296,9 @@ type StandIn = missing | cut_short | blank | older_copy | other_trees
 
 // Works for a while, and crashes. Returns the page file as it was at an earlier crash.
 fn Trial.crash_twice(edit self) -> List<u8> {
-  @session(Settings {}, 60)
+  @session(Sizing {}, 60)
   older_pages = io.read("db/pages")
-  @session(@random_settings(), @rng.below(30))
+  @session(@random_sizing(), @rng.below(30))
   older_pages
 }
 
@@ -334,5 +335,5 @@ test "a stand-in for the page file gives the committed entries, or is refused an
     io.save("db/pages", pages)
   }
 
-  trial.session(Settings {}, 0)
+  trial.session(Sizing {}, 0)
 }

@@ -3,14 +3,15 @@ import cli
 import io
 import system
 import ./damage { Damage }
-import ./engine { Reader, Settings }
+import ./engine { Reader }
 import ./inspect
 import ./node { KeyRange }
 import ./page { Layout, PageSize }
-import ./pager { CachePages, Crashed, RecordCount }
+import ./pager { Crashed, RecordCount }
 import ./runner
 import ./scheduler
 import ./script { Script }
+import ./sizing { CachePages, Sizing }
 import ./trace { Event, Trace }
 
 // Keeps an ordered index that workers share, and explains how their batches are undone.
@@ -134,8 +135,9 @@ fn run_scripts(folder: Path, files: [cli.FileOrDash], options: RunOptions) -> Ex
   }
 
   steps = script.schedule(scripts, options.seed)
-  settings = Settings { cache_pages: options.cache_pages, crash_after: options.crash_after }
-  var store = engine.open(folder, settings)
+  var sizing = Sizing {}
+  if options.cache_pages is some(pages) { sizing.cache = :fixed(pages) }
+  var store = engine.open(folder, sizing, options.crash_after)
   refused = if options.wait {
     scheduler.run(edit store, steps)
   } else {
@@ -165,7 +167,7 @@ fn execute(command: Command) -> Exit {
     :init(folder, options) => engine.create(folder.path(), Layout { page_size: options.page_size })
     :run(folder, files, options) => return run_scripts(folder.path(), files, options)
     :recover(folder, options) => {
-      engine.recover(folder.path(), Settings { crash_after: options.crash_after })
+      engine.recover(folder.path(), options.crash_after)
       Console.print("nothing is left to recover")
     }
     :scan(folder, options) => {

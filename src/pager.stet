@@ -9,9 +9,9 @@ import ./node { Node }
 import ./page { Branch, Header, Layout, Page, PageId, header_id }
 import ./page_file { PageFile, Stored }
 import ./record { Checkpoint, Image, Record, Write }
+import ./sizing { Sizing }
 import ./wal { History, LogFile, Lsn, Wal }
 
-pub type CachePages = Int where it >= 1
 pub type RecordCount = Int where it >= 1
 
 // The failure for a crash that the user asked for.
@@ -25,9 +25,9 @@ pub type Pager {
   pub readonly wal: Wal,
   file: PageFile,
   cache: Lru<PageId, Cached>,
-  max_cache_pages: CachePages = 1,      // see `let_cache_grow`
-  imaged: Set<PageId> = Set(),          // the pages that the log holds in full
-  pub readonly copied_pages: Size = 0,  // how many of those it had to copy for a change to a key
+  sizing: Sizing,
+  imaged: Set<PageId> = Set(),  // the pages that the log holds in full
+  copied_pages: Size = 0,       // how many of those it had to copy for a change to a key
   records_until_crash: RecordCount? = none,
 }
   claim lru.is_well_formed(@cache)
@@ -58,14 +58,14 @@ fn has_tree(folder: io.Folder) -> Bool {
 }
 
 // The caller has to apply the history's records before it reads a page.
-pub fn open(take folder: io.Folder, cache_pages: CachePages) -> (Pager, History) {
+pub fn open(take folder: io.Folder, sizing: Sizing) -> (Pager, History) {
   claim if succeeds {
     any page_file.open(_, history) returned _ { history == result.1 }
   }
 
   (log, history) = wal.open(folder)
   file = page_file.open(folder, history)
-  (Pager.new(Wal.resume(folder, log), file, cache_pages), history)
+  (Pager.new(Wal.resume(folder, log), file, sizing), history)
 }
 
 // Returns a pager that's only for reading. It takes a log that has nothing to recover.
@@ -73,14 +73,15 @@ pub fn open_to_read(
   take folder: io.Folder,
   take log: LogFile,
   history: History,
-  cache_pages: CachePages,
+  sizing: Sizing,
 ) -> Pager {
   file = page_file.open_to_read(folder, history)
-  Pager.new(Wal.resume(folder, log), file, cache_pages)
+  Pager.new(Wal.resume(folder, log), file, sizing)
 }
 
-fn Pager.new(take log: Wal, take file: PageFile, cache_pages: CachePages) -> Pager {
-  Pager { layout: file.layout, wal: log, file, cache: Lru.new(cache_pages, max_weight: 0) }
+fn Pager.new(take log: Wal, take file: PageFile, sizing: Sizing) -> Pager {
+  cache = Lru.new<PageId, Cached>(sizing.cache.first_pages(), max_weight: 0)
+  Pager { layout: file.layout, wal: log, file, cache, sizing }
 }
 
 pub fn Pager.into_folder(take self) -> io.Folder { (take @wal).into_folder() }
@@ -114,10 +115,6 @@ fn Pager.append_and_apply(edit self, record: Record) -> Lsn {
   @apply(lsn, record)
   lsn
 }
-
-// Has a full cache grow to this many pages before it writes a changed one to make room. Otherwise
-// scattered changes to a tree that's larger than the cache would each write a page.
-pub fn Pager.let_cache_grow(edit self, max_pages: CachePages) { @max_cache_pages = max_pages }
 
 // Arranges to fail with Crashed once this many more records are safely in the log.
 pub fn Pager.crash_after(edit self, count: RecordCount) { @records_until_crash = count }
@@ -198,6 +195,11 @@ fn Pager.write_changed_pages(edit self) {
   }
 }
 
+pub fn Pager.is_checkpoint_due(self) -> Bool {
+  copied_bytes = @copied_pages * @layout.page_size
+  @wal.growth >= @sizing.checkpoint_interval(@wal.checkpoint_size, copied_bytes)
+}
+
 // Saves every page, and starts a new log with just what the open batches need.
 pub fn Pager.checkpoint(edit self, batches: Batches) {
   // The old log is dropped only after the changed pages have been written, and then synced.
@@ -222,14 +224,15 @@ fn Pager.cached(edit self, id: PageId) -> edit Cached fails Damage | io.Error {
 }
 
 fn Pager.keep(edit self, id: PageId, take cached: Cached) {
-  if @cache.peek_index(id) is none and @cache.size() == @cache.max_entries { @make_room() }
+  if @cache.peek_index(id) is none and @cache.size() == @cache.max_entries { @evict_or_grow() }
   _ = @cache.put(id, cached, weight: 0)
 }
 
-fn Pager.make_room(edit self) {
+// Drops the oldest page, unless it has changed and the cache can grow to keep it.
+fn Pager.evict_or_grow(edit self) {
   (id, cached) = @cache.pop_oldest() else panic("a full cache has a page")
   lsn = cached.dirty_lsn else return
-  if @cache.max_entries < @max_cache_pages {
+  if @sizing.cache.can_grow(@cache.max_entries, @layout) {
     @cache.raise_max_entries(@cache.max_entries + 1)
     _ = @cache.put(id, cached, weight: 0)
     return

@@ -4,11 +4,12 @@ import ./batches { Change }
 import ./frame { Frame }
 import ./helpers { here }
 import ./page { Leaf }
+import ./sizing { CacheSize }
 
 with Fs, Disk, FileInfo, FileControl = FakeDisk.new()
 
-fn reopened(cache_pages: CachePages = 8) -> Pager {
-  var (pager, history) = open(here(), cache_pages)
+fn reopened(cache: CacheSize = :fixed(8)) -> Pager {
+  var (pager, history) = open(here(), Sizing { cache })
   for logged in history.records { pager.apply(logged.lsn, logged.record) }
   pager
 }
@@ -19,25 +20,32 @@ fn Pager.leaf(edit self, id: PageId) -> Frozen<Leaf> {
 }
 
 // Returns a pager that has changed a key since its checkpoint.
-fn with_one_update(cache_pages: CachePages = 8) -> Pager {
+fn with_one_update(cache: CacheSize = :fixed(8)) -> Pager {
   _ = create(here(), Layout { page_size: 256 })
-  var pager = reopened(cache_pages)
+  var pager = reopened(cache)
   pager.checkpoint(Batches.new())
   _ = pager.log(:update("ann", Change { key: "a", before: none, page: 1 }, "report"))
   pager
 }
 
 test "a page that's evicted has its log synced first" {
-  var pager = with_one_update(cache_pages: 1)
+  var pager = with_one_update(:fixed(1))
   _ = pager.header()
   Disk.restart(each(0..10))
   pager = reopened()
   expect pager.leaf(1).get("a") == "report"
 }
 
+// Returns a pager whose cache is full with one changed page, and may grow to two. It's fixed until
+// then, or making the tree would already have grown it.
+fn with_room_to_grow() -> Pager {
+  var pager = with_one_update(:fixed(1))
+  pager.sizing.cache = :growing(1, 2 * 256)
+  pager
+}
+
 test "a cache grows to keep a changed page, but not past its limit" {
-  var pager = with_one_update(cache_pages: 1)
-  pager.let_cache_grow(2)
+  var pager = with_room_to_grow()
   _ = pager.header()
   expect pager.cache.size() == 2 and not io.read("pages").contains("report")
 
@@ -46,9 +54,8 @@ test "a cache grows to keep a changed page, but not past its limit" {
 }
 
 test "a cache doesn't grow to keep a page that hasn't changed" {
-  var pager = with_one_update(cache_pages: 1)
+  var pager = with_room_to_grow()
   pager.flush()
-  pager.let_cache_grow(2)
   _ = pager.header()
   expect pager.cache.size() == 1
 }
@@ -71,7 +78,7 @@ test "a page that's damaged, misplaced or missing is reported" {
   expect pager.page(1) fails Damage.page(1)
 
   io.save("pages", header)
-  expect open(here(), 8) fails Damage.short_pages
+  expect open(here(), Sizing {}) fails Damage.short_pages
 }
 
 test "a tree isn't created over another, even one that has lost a file" {
@@ -90,7 +97,7 @@ test "pages that the log couldn't bring back aren't cut off" {
   var pager = with_one_update()
   pager.flush()
   io.open_to_write("pages").add("a page that the log knows nothing of")
-  expect open(here(), 8) fails Damage.stale_log
+  expect open(here(), Sizing {}) fails Damage.stale_log
   expect io.read("pages").ends_with("nothing of")
 }
 
@@ -104,19 +111,19 @@ test "a log that has lost just the last record of a page is reported, even if th
     io.open_to_write("pages").write_at(page_file.mark_offset, "torn")
   }
 
-  expect open(here(), 8) succeeds
+  expect open(here(), Sizing {}) succeeds
 
   io.save("log", older_log)
-  expect open(here(), 8) fails Damage.stale_log
+  expect open(here(), Sizing {}) fails Damage.stale_log
 }
 
 test "a power cut can't keep an evicted page, and lose the mark that has it checked" {
-  var pager = with_one_update(cache_pages: 1)
+  var pager = with_one_update(:fixed(1))
   older_log = io.read("log")
   _ = pager.header()
   Disk.restart(each(0..20))
   io.save("log", older_log)
-  if io.read("pages").contains("report") { expect open(here(), 8) fails Damage.stale_log }
+  if io.read("pages").contains("report") { expect open(here(), Sizing {}) fails Damage.stale_log }
 }
 
 test "a power cut that tears both the mark and a page is recovered from" {
@@ -153,5 +160,5 @@ test "opening a tree that stopped cleanly reads none of its pages" {
   pager.checkpoint(Batches.new())
   ahead = Stored { page: pager.page(1), lsn: 1000 }
   io.open_to_write("pages").write_at(256, page_file.encode(1, ahead))
-  expect open(here(), 8) succeeds
+  expect open(here(), Sizing {}) succeeds
 }

@@ -17,7 +17,7 @@ pub fn open_to_read(path: Path) -> Reader {
 
   // It changes the files only by a recovery that it has found a need for, under the exclusive lock.
   claim never uses files except [files.read, open_folder, io.Folder.lock, open_locked]
-  claim before open_locked(_, _, _) { lock_if_clean returned none and took_exclusive_lock() }
+  claim before open_locked(_, _, _, _) { lock_if_clean returned none and took_exclusive_lock() }
 
   // It never waits long for a lock that another reader could be keeping from it.
   claim before io.Folder.lock(_, wait, is_shared) { is_shared or wait < 1s }
@@ -25,7 +25,7 @@ pub fn open_to_read(path: Path) -> Reader {
   var folder = open_folder(path), waited = 0s
   loop {
     if take lock_if_clean(folder) is some((lock, log, history)) {
-      pages = pager.open_to_read(folder, log, history, default_cache_pages)
+      pages = pager.open_to_read(folder, log, history, Sizing {})
       return Reader { engine: Engine { pager: pages, batches: Batches.new(), lock } }
     }
 
@@ -38,7 +38,7 @@ pub fn open_to_read(path: Path) -> Reader {
     }
 
     // A run may come and crash as soon as this lock is dropped, so the log is looked at again.
-    folder = open_locked(folder, lock, Settings {}).into_folder()
+    folder = open_locked(folder, lock).into_folder()
   }
 }
 

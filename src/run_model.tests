@@ -10,6 +10,7 @@ import ./pager { Crashed, RecordCount }
 import ./runner
 import ./scheduler
 import ./script { Script }
+import ./sizing { Sizing }
 import ./trace { Trace }
 
 with Trace = Transcript {}, Fs, Disk, FileInfo, FileControl = FakeDisk.new()
@@ -223,7 +224,7 @@ fn run_lines(
   }
 
   engine.create("db", Layout { page_size: 256 })
-  var store = engine.open("db", engine.Settings { cache_pages: 2 + rng.below(8), crash_after })
+  var store = engine.open("db", Sizing { cache: :fixed(2 + rng.below(8)) }, crash_after)
   scripts = [Script { name: "random", text }]
   steps = script.schedule(scripts, none)
   if can_wait { scheduler.run(edit store, steps) } else { runner.run(edit store, steps) }

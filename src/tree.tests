@@ -3,13 +3,14 @@ import system { FakeDisk }
 import ./batches { Change }
 import ./helpers { Transcript, here }
 import ./page { Layout }
+import ./sizing { Sizing }
 import ./survey { Summary }
 
 with Trace = Transcript {}, Fs, Disk, FileInfo, FileControl = FakeDisk.new()
 
 fn empty_tree() -> Pager {
   _ = pager.create(here(), Layout { page_size: 256 })
-  var (pages, history) = pager.open(here(), 1000)
+  var (pages, history) = pager.open(here(), Sizing { cache: :fixed(1000) })
   for logged in history.records { pages.apply(logged.lsn, logged.record) }
   pages
 }

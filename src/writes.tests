@@ -2,9 +2,10 @@
 import io
 import random
 import system { Disk, FakeDisk, no_limit }
-import ./engine { Settings }
+import ./engine
 import ./helpers { Transcript }
 import ./page { Layout, PageSize }
+import ./sizing { Sizing }
 import ./trace { Trace }
 
 with Trace = Transcript {}, Fs, Disk, FileInfo, FileControl = FakeDisk.new()
@@ -39,7 +40,7 @@ fn bytes_written(order: Order, page_size: PageSize, batch_size: Int, limit: Int 
   engine.create("db", Layout { page_size })
   before = bytes_so_far()
   for value in reports {
-    var store = engine.open("db", Settings { checkpoint_bytes: 256 << 10 })
+    var store = engine.open("db", Sizing { checkpoint_bytes: 256 << 10 })
     for at, key in order.keys() {
       if at % batch_size == 0 { store.begin("ann") }
       store.set("ann", key, value)
