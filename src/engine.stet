@@ -3,18 +3,21 @@
 part reader
 
 import io
+import lru { Lru }
 import ./batches { Batch, Batches, Change }
+import ./damage { Damage }
 import ./node { KeyRange }
-import ./page { Layout, Page }
+import ./page { Layout, Page, PageId }
 import ./page_file { PageFile }
+import ./page_source { PageSource }
 import ./pager { Pager, RecordCount }
 import ./record { Record, Write }
-import ./sizing { Sizing }
+import ./sizing { Sizing, default_cache_pages }
 import ./survey { Position, Summary }
 import ./trace { Trace }
 import ./tree
 import ./undo
-import ./wal { History, LogFile, Logged, Wal }
+import ./wal { History, Logged, Wal }
 
 // Why a step wasn't taken. Nothing has changed, and an open batch stays open.
 pub type Refusal =
@@ -274,7 +277,7 @@ fn Engine.prepare_undo(edit self, worker: Str, change: Change) -> Write {
   claim identical(@batches, old @batches)
   claim before undo.obstacle(_, judged, about) {
     about == change
-      and any Pager.page(_, id) returned found { id == change.page and found == judged }
+      and any PageSource.page(_, id) returned found { id == change.page and found == judged }
   }
 
   // It has the key's old value, on the original page if the rule allows, and else after a search.
@@ -304,24 +307,6 @@ fn Engine.prepare_undo(edit self, worker: Str, change: Change) -> Write {
 
 // Returns the workers that have a batch open, in order of name.
 pub fn Engine.active_workers(self) -> List<Text> { @batches.open.keys().sorted() }
-
-// This and `scan` are for readers that aren't workers. With no batch open, all they see is
-// committed.
-pub fn Engine.lookup(edit self, key: Str) -> Text? {
-  require @batches.open.is_empty()
-
-  tree.get(edit @pager, key)
-}
-
-pub fn Engine.scan(edit self, range: KeyRange, visit: fn(Str, Str)) {
-  require @batches.open.is_empty()
-
-  tree.scan(edit @pager, range, visit)
-}
-
-pub fn Engine.survey(edit self, visit: fn(Position, Page)) -> Summary {
-  survey.walk(edit @pager, visit)
-}
 
 pub fn Engine.compact(edit self) { tree.compact(edit @pager) }
 pub fn Engine.flush(edit self) { @pager.flush() }

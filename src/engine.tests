@@ -25,7 +25,7 @@ fn Engine.save(edit self, worker: Str, keys: Str, value: Str? = half_page) {
 // Lists each leaf's number and keys.
 fn Engine.leaves(edit self) -> Text {
   var leaves = List<Text>()
-  _ = @survey((position, found) => if found is :leaf(leaf) {
+  _ = survey_pages(edit self, (position, found) => if found is :leaf(leaf) {
     leaves.push("{position.id}:{leaf.entries.map(entry => entry.key).join("")}")
   })
 
@@ -351,5 +351,6 @@ test "recovery counts only the changes that weren't taken back" {
 
   engine = open("db")
   expect Trace.lines.has("roll back ann: 1 change to undo, after 1 undone before the crash")
-  expect engine.leaves() == "1:c" and engine.lookup("c") == "kept"
+  expect engine.leaves() == "1:c" and engine.active_workers().is_empty()
+  expect engine.get("cy", "c") == "kept"
 }

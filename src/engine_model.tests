@@ -4,7 +4,7 @@ import io
 import random { Rng }
 import system { FakeDisk }
 import ./damage { Damage }
-import ./engine { Engine, Refusal }
+import ./engine { Engine, Refusal, scan_entries, survey_pages }
 import ./helpers { Transcript }
 import ./node { KeyRange }
 import ./page { Layout, PageSize }
@@ -157,7 +157,7 @@ fn Trial.roll_back(edit self, edit store: Engine, worker: Str) {
 // Returns each leaf's number and low key, which only a merge can take away.
 fn Trial.check_leaves(self, edit store: Engine) -> Set<(Int, Text)> {
   var starts = Set<(Int, Text)>(), entries = Map<Text, Text>()
-  _ = store.survey((position, found) => if found is :leaf(leaf) {
+  _ = survey_pages(edit store, (position, found) => if found is :leaf(leaf) {
     starts.add((Int(position.id), position.range.low))
     for entry in leaf.entries { entries[entry.key] = entry.value }
   })
@@ -169,9 +169,9 @@ fn Trial.check_leaves(self, edit store: Engine) -> Set<(Int, Text)> {
 // Checks that the tree is sound, and returns its entries.
 fn entries_of(edit store: Engine) -> Map<Text, Text> {
   var found = Map<Text, Text>()
-  store.scan(KeyRange {}, (key, value) => { found[key] = value })
+  scan_entries(edit store, KeyRange {}, (key, value) => { found[key] = value })
   expect found.keys().map(key => copy key.bytes).is_sorted()
-  summary = store.survey((_, _) => {})
+  summary = survey_pages(edit store, (_, _) => {})
   expect summary.entries == found.size
   found
 }

@@ -45,7 +45,7 @@ pub fn open(folder: io.Folder, history: History) -> PageFile {
 }
 
 // Opens the file so that it can't be written, which is all that a clean log calls for.
-pub fn open_to_read(folder: io.Folder, history: History) -> PageFile {
+pub fn open_read_only(folder: io.Folder, history: History) -> PageFile {
   require history.is_clean()
 
   pages = checked(folder.open(file_name), history)

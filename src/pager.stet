@@ -6,11 +6,12 @@ import lru { Lru }
 import ./batches { Batches }
 import ./damage { Damage }
 import ./node { Node }
-import ./page { Branch, Header, Layout, Page, PageId, header_id }
+import ./page { Header, Layout, Page, PageId, header_id }
 import ./page_file { PageFile, Stored }
+import ./page_source { PageSource }
 import ./record { Checkpoint, Image, Record, Write }
 import ./sizing { Sizing }
-import ./wal { History, LogFile, Lsn, Wal }
+import ./wal { History, Lsn, Wal }
 
 pub type RecordCount = Int where it >= 1
 
@@ -65,37 +66,14 @@ pub fn open(take folder: io.Folder, sizing: Sizing) -> (Pager, History) {
 
   (log, history) = wal.open(folder)
   file = page_file.open(folder, history)
-  (Pager.new(Wal.resume(folder, log), file, sizing), history)
-}
-
-// Returns a pager that's only for reading. It takes a log that has nothing to recover.
-pub fn open_to_read(
-  take folder: io.Folder,
-  take log: LogFile,
-  history: History,
-  sizing: Sizing,
-) -> Pager {
-  file = page_file.open_to_read(folder, history)
-  Pager.new(Wal.resume(folder, log), file, sizing)
-}
-
-fn Pager.new(take log: Wal, take file: PageFile, sizing: Sizing) -> Pager {
   cache = Lru.new<PageId, Cached>(sizing.cache.first_pages(), max_weight: 0)
-  Pager { layout: file.layout, wal: log, file, cache, sizing }
+  (Pager { layout: file.layout, wal: Wal.resume(folder, log), file, cache, sizing }, history)
 }
 
 pub fn Pager.into_folder(take self) -> io.Folder { (take @wal).into_folder() }
 
-pub fn Pager.page(edit self, id: PageId) -> Page { @cached(id).page }
-
-pub fn Pager.header(edit self) -> Header {
-  :header(header) = @page(header_id) else fail Damage.page(header_id)
-  header
-}
-
-pub fn Pager.branch(edit self, id: PageId) -> Frozen<Branch> {
-  :branch(branch) = @page(id) else fail Damage.page(id)
-  branch
+pub Pager is PageSource {
+  fn fetch(edit self, id: PageId) -> Page { @cached(id).page }
 }
 
 // Logs a record, and makes its change to the pages.

@@ -4,13 +4,29 @@ part of engine
 const recheck_interval = 50ms
 
 // The committed entries, which stay as they are until this is dropped. It can't change them.
-pub type Reader { engine: Engine }
+pub type Reader { pages: CachedFile, lock: io.Lock }
+
+type CachedFile { file: PageFile, cache: Lru<PageId, Page> }
+
+CachedFile is PageSource {
+  fn fetch(edit self, id: PageId) -> Page {
+    if @cache.get(id) is some(cached) { return cached }
+    page = @file.read(id)
+    _ = @cache.put(id, page, weight: 0)
+    page
+  }
+}
+
+// The caller hands over the folder's shared lock, and a page file that needs no recovery.
+pub fn Reader.new(take file: PageFile, take lock: io.Lock) -> Reader {
+  Reader { pages: CachedFile { file, cache: Lru.new(default_cache_pages, max_weight: 0) }, lock }
+}
 
 // Waits until no Engine has the folder open, and recovers if the last one didn't finish.
 pub fn open_to_read(path: Path) -> Reader {
   // The log has nothing to redo or undo, and the page file goes with it.
   claim if succeeds {
-    any lock_if_clean(_) returned some((_, _, found)) {
+    any lock_if_clean(_) returned some((_, found)) {
       any PageFile.check_against(_, history) returned _ { identical(history, found) }
     }
   }
@@ -24,9 +40,8 @@ pub fn open_to_read(path: Path) -> Reader {
 
   var folder = open_folder(path), waited = 0s
   loop {
-    if take lock_if_clean(folder) is some((lock, log, history)) {
-      pages = pager.open_to_read(folder, log, history, Sizing {})
-      return Reader { engine: Engine { pager: pages, batches: Batches.new(), lock } }
+    if take lock_if_clean(folder) is some((lock, history)) {
+      return Reader.new(page_file.open_read_only(folder, history), lock)
     }
 
     // This wait has to be short. Another command may recover the tree meanwhile, and its readers
@@ -43,19 +58,18 @@ pub fn open_to_read(path: Path) -> Reader {
 }
 
 // Returns the shared lock and the log, or none if the tree needs recovery.
-fn lock_if_clean(folder: io.Folder) -> (io.Lock, LogFile, History)? {
-  claim if succeeds and result is some((_, _, history)) {
+fn lock_if_clean(folder: io.Folder) -> (io.Lock, History)? {
+  claim if succeeds and result is some((_, history)) {
     history.records.is_empty()
       and history.checkpoint.batches.open.is_empty()
       and any wal.open(_) returned (_, found) { identical(history, found) }
   }
 
   claim before io.Folder.lock(_, _, is_shared) { is_shared }
-  claim before wal.open_if_clean(_) { io.Folder.lock returned _ }
+  claim before wal.read_if_clean(_) { io.Folder.lock returned _ }
 
   lock = folder.lock(shared: true)
-  (log, history) = try wal.open_if_clean(folder)
-  (lock, log, history)
+  (lock, try wal.read_if_clean(folder))
 }
 
 // Says what `io.lock` does after 10 s, which it leaves out if the wait has a limit.
@@ -66,8 +80,12 @@ fn report_long_wait(path: Path) {
   Log.line(line)
 }
 
-pub fn Reader.lookup(edit self, key: Str) -> Text? { @engine.lookup(key) }
+pub fn Reader.lookup(edit self, key: Str) -> Text? { tree.get(edit @pages, key) }
 
-pub fn Reader.scan(edit self, range: KeyRange, visit: fn(Str, Str)) { @engine.scan(range, visit) }
+pub fn Reader.scan(edit self, range: KeyRange, visit: fn(Str, Str)) {
+  tree.scan(edit @pages, range, visit)
+}
 
-pub fn Reader.survey(edit self, visit: fn(Position, Page)) -> Summary { @engine.survey(visit) }
+pub fn Reader.survey(edit self, visit: fn(Position, Page)) -> Summary {
+  survey.walk(edit @pages, visit)
+}

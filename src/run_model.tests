@@ -2,7 +2,7 @@
 // no log and no lines of waiters.
 import random { Rng }
 import system { FakeDisk, FakeStdout, Stdout }
-import ./engine
+import ./engine { scan_entries }
 import ./helpers { Transcript }
 import ./node { KeyRange }
 import ./page { Layout }
@@ -234,7 +234,7 @@ fn printed_lines() -> List<Text> { Stdout.out.utf8_lossy().lines().map(line => c
 
 fn stored_entries() -> Map<Text, Text> {
   var store = engine.open("db"), entries = Map<Text, Text>()
-  store.scan(KeyRange {}, (key, value) => { entries[key] = value })
+  scan_entries(edit store, KeyRange {}, (key, value) => { entries[key] = value })
   entries
 }
 

@@ -2,7 +2,7 @@
 import ./damage { Damage }
 import ./node { KeyRange }
 import ./page { Branch, Page, PageId, header_id }
-import ./pager { Pager }
+import ./page_source { PageSource }
 
 pub data Summary {
   entries: Int = 0,
@@ -17,13 +17,13 @@ pub data Position { id: PageId, depth: Int, range: KeyRange }
 
 // Visits each page of the tree, before its children. It fails unless each page has the range that
 // its parent gives it, all leaves are equally deep, and every page is in the tree or free, once.
-pub fn walk(edit pager: Pager, visit: fn(Position, Page)) -> Summary {
-  header = pager.header()
+pub fn walk(edit pages: any PageSource, visit: fn(Position, Page)) -> Summary {
+  header = pages.header()
   var summary = Summary {}, seen = Set<PageId>()
   var stack: List<Position> = [Position { id: header.root, depth: 1, range: KeyRange {} }]
   while stack.pop() is some(position) {
     id = position.id
-    page = pager.page(id)
+    page = pages.page(id)
     if not seen.add(id) { fail Damage.page(id) }
     match page {
       :leaf(leaf) => {
@@ -44,7 +44,7 @@ pub fn walk(edit pager: Pager, visit: fn(Position, Page)) -> Summary {
     visit(position, page)
   }
 
-  summary.free_pages = count_free_pages(edit pager, edit seen)
+  summary.free_pages = count_free_pages(edit pages, edit seen)
   if seen.size != header.page_count - 1 { fail Damage.page(header_id) }
   summary
 }
@@ -57,11 +57,11 @@ fn children(branch: Branch, depth: Int) -> List<Position> {
   })
 }
 
-fn count_free_pages(edit pager: Pager, edit seen: Set<PageId>) -> Int {
-  var count = 0, next = pager.header().first_free
+fn count_free_pages(edit pages: any PageSource, edit seen: Set<PageId>) -> Int {
+  var count = 0, next = pages.header().first_free
   while next is some(id) {
     if not seen.add(id) { fail Damage.page(id) }
-    :free(following) = pager.page(id) else fail Damage.page(id)
+    :free(following) = pages.page(id) else fail Damage.page(id)
     next = following
     count += 1
   }

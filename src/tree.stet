@@ -3,6 +3,7 @@ import ./damage { Damage }
 import ./links { after_merge, after_split, child_for, is_merged, is_split, links_both, root_above }
 import ./node { KeyRange }
 import ./page { Branch, Header, Leaf, Page, PageId, header_id }
+import ./page_source { PageSource }
 import ./pager { Pager }
 import ./record { Action, Image, Siblings }
 import ./trace { Trace }
@@ -10,27 +11,27 @@ import ./trace { Trace }
 // The pages from the root down to a leaf, and what that leaf holds.
 type Route { path: List<PageId>, leaf: Frozen<Leaf> }
 
-fn search(edit pager: Pager, key: Str) -> Route {
+fn search(edit pages: any PageSource, key: Str) -> Route {
   // It ends at a leaf that covers the key.
   claim if succeeds {
     result.leaf.range.covers(key)
-      and last Pager.page(_, id) returned :leaf(leaf)
+      and last PageSource.page(_, id) returned :leaf(leaf)
       and result.path.last() == id
       and leaf == result.leaf
   }
 
   // It starts at the root, and leaves each branch by the child for the key.
   claim if succeeds {
-    any Pager.header(_) returned header { result.path.first() == header.root }
+    any PageSource.header(_) returned header { result.path.first() == header.root }
   }
 
   claim if succeeds {
     every depth in 1..result.path.size { leads(result.path[depth - 1], key, result.path[depth]) }
   }
 
-  var path = List<PageId>(), id = pager.header().root
+  var path = List<PageId>(), id = pages.header().root
   loop {
-    page = pager.page(id)
+    page = pages.page(id)
     if path.has(id) or not page.covers(key) { fail Damage.page(id) }
     path.push(id)
     match page {
@@ -43,25 +44,25 @@ fn search(edit pager: Pager, key: Str) -> Route {
 
 // Whether this page was read as a branch whose child for the key is that one.
 spec fn leads(parent: PageId, key: Str, child: PageId) -> Bool {
-  any Pager.page(_, id) returned page {
+  any PageSource.page(_, id) returned page {
     id == parent and page is :branch(branch) and child_for(branch, key) == child
   }
 }
 
-pub fn get(edit pager: Pager, key: Str) -> Text? {
+pub fn get(edit pages: any PageSource, key: Str) -> Text? {
   claim if succeeds {
     last search(_, sought) returned route and sought == key and result == route.leaf.get(key)
   }
 
-  route = search(edit pager, key)
+  route = search(edit pages, key)
   route.leaf.get(key)
 }
 
 // Visits each key in the range, in order, with its value.
-pub fn scan(edit pager: Pager, range: KeyRange, visit: fn(Str, Str)) {
+pub fn scan(edit pages: any PageSource, range: KeyRange, visit: fn(Str, Str)) {
   var next = range.low
   while range.covers(next) {
-    leaf = search(edit pager, next).leaf
+    leaf = search(edit pages, next).leaf
     for entry in leaf.entries {
       if range.covers(entry.key) { visit(entry.key, entry.value) }
     }
@@ -73,7 +74,7 @@ pub fn scan(edit pager: Pager, range: KeyRange, visit: fn(Str, Str)) {
 // Returns the key's leaf, after any splits that it takes for the value to fit there.
 pub fn make_room(edit pager: Pager, key: Str, value: Str?) -> PageId {
   claim if succeeds {
-    last Pager.page(_, id) returned :leaf(leaf)
+    last PageSource.page(_, id) returned :leaf(leaf)
       and id == result
       and leaf.range.covers(key)
       and pager.layout.fits(leaf, key, value)
@@ -109,16 +110,16 @@ fn split(edit pager: Pager, path: [PageId]) {
       and (left.id, right.id, head.id) == (siblings.left, siblings.right, header_id)
       and path.last() == left.id
       and allocate returned right.id
-      and (any Pager.page(_, id) returned whole {
+      and (any PageSource.page(_, id) returned whole {
         id == left.id and whole.divides_into(left.page, siblings.separator, right.page)
       })
       and parent.page is :branch(linked)
       and head.page is :header(header)
-      and any Pager.header(_) returned earlier {
+      and any PageSource.header(_) returned earlier {
         if path.size > 1 {
           parent.id == path[path.size - 2]
             and header.root == earlier.root
-            and any Pager.branch(_, id) returned branch {
+            and any PageSource.branch(_, id) returned branch {
               id == parent.id and is_split(branch, linked, siblings)
             }
         } else {
@@ -174,11 +175,11 @@ type MergePlan { parent: PageId, siblings: Siblings, merged: Page }
 fn find_merge(edit pager: Pager, key: Str) -> MergePlan? {
   // The plan joins two pages that are next to each other in their parent.
   claim if succeeds and result is some(plan) {
-    (any Pager.branch(_, id) returned parent {
+    (any PageSource.branch(_, id) returned parent {
       id == plan.parent and are_neighbors(parent, plan.siblings)
     })
-      and any Pager.page(_, left_id) returned left {
-        any Pager.page(_, right_id) returned right {
+      and any PageSource.page(_, left_id) returned left {
+        any PageSource.page(_, right_id) returned right {
           (left_id, right_id) == (plan.siblings.left, plan.siblings.right)
             and right.range() is some(range)
             and plan.merged.divides_into(left, range.low, right)
@@ -238,8 +239,8 @@ fn merge(edit pager: Pager, plan: MergePlan) {
       and (right.id, parent.id, head.id) == (siblings.right, plan.parent, header_id)
       and right.page is :free(_)
       and head.page is :header(header)
-      and any Pager.header(_) returned earlier {
-        any Pager.branch(_, id) returned branch {
+      and any PageSource.header(_) returned earlier {
+        any PageSource.branch(_, id) returned branch {
           id == parent.id
             and if parent.page is :branch(linked) {
               header.root == earlier.root and is_merged(branch, linked, siblings)
@@ -280,7 +281,9 @@ fn allocate(edit pager: Pager, edit header: Header) -> PageId {
     if old header.first_free is some(first) {
       result == first
         and header.page_count == old header.page_count
-        and any Pager.page(_, id) returned page { id == first and page == :free(header.first_free) }
+        and any PageSource.page(_, id) returned page {
+          id == first and page == :free(header.first_free)
+        }
     } else {
       result == old header.page_count and header.page_count == result + 1
     }

@@ -85,10 +85,10 @@ pub fn exists(folder: io.Folder) -> Bool { folder.exists(file_name) }
 
 // Returns none if there's something to recover. That's quick to ask, however many records there
 // are.
-pub fn open_if_clean(folder: io.Folder) -> (LogFile, History)? {
+pub fn read_if_clean(folder: io.Folder) -> History? {
   if not may_be_clean(folder.open(file_name)) { return none }
-  (log, history) = open(folder)
-  if history.is_clean() { (log, history) } else { none }
+  (_, history) = open(folder)
+  if history.is_clean() { history } else { none }
 }
 
 // A checkpoint with no batches takes far less than this.

@@ -86,5 +86,5 @@ test "a log counts as clean exactly when it has nothing to recover, whatever its
   if has_record { add_synced(edit wal, name) }
   add_empty_frames(wal, each(0, 1, 60))
   if is_torn { io.open_to_write("log").add(name) }
-  expect (open_if_clean(here()) is none) == (has_batch or has_record or is_torn)
+  expect (read_if_clean(here()) is none) == (has_batch or has_record or is_torn)
 }
