@@ -1,4 +1,7 @@
 // Lets tests look at an open Engine's tree, as a Reader would at a closed one's.
+import ./node { KeyRange }
+import ./page { Page }
+import ./survey { Position, Summary }
 
 // With no batch open, all that this sees is committed.
 pub fn scan_entries(edit engine: Engine, range: KeyRange, visit: fn(Str, Str)) {

@@ -1,19 +1,11 @@
 // Batches of changes to the shared tree, which commit or roll back as a whole. After any failure
 // but a Refusal, drop the Engine and open it again.
-part reader
-
 import io
-import lru { Lru }
 import ./batches { Batch, Batches, Change }
-import ./damage { Damage }
-import ./node { KeyRange }
-import ./page { Layout, Page, PageId }
-import ./page_file { PageFile }
+import ./page { Layout }
 import ./page_source { PageSource }
-import ./pager { Pager, RecordCount }
+import ./pager { Pager }
 import ./record { Record, Write }
-import ./sizing { Sizing, default_cache_pages }
-import ./survey { Position, Summary }
 import ./trace { Trace }
 import ./tree
 import ./undo
@@ -32,65 +24,24 @@ pub type Refusal =
 
 pub type Engine { pager: Pager, pub readonly batches: Batches, lock: io.Lock }
 
-// A command looks its folder's name up just once, since the name may come to mean another tree.
-pub fn open_folder(path: Path) -> io.Folder { io.Folder.open_to_edit("{path}/") }
-
-pub fn create(path: Path, layout: Layout) {
-  io.make_folders(path)
-  folder = open_folder(path)
-  lock = folder.lock()
-  _engine = open_locked(pager.create(folder, layout), lock)
-}
-
-// Waits until no other Engine or Reader has the folder open, and recovers if that's needed.
-pub fn open(path: Path, sizing: Sizing = Sizing {}, crash_after: RecordCount? = none) -> Engine {
-  claim if succeeds { result.batches.open.is_empty() and open_locked returned _ }
-  claim before open_locked(_, _, _, _) { took_exclusive_lock() }
-
-  folder = open_folder(path)
-  lock = folder.lock()
-  open_locked(folder, lock, sizing, crash_after)
-}
-
-// Whether the latest lock that was asked for is an exclusive one, and was granted.
-spec fn took_exclusive_lock() -> Bool {
-  last io.Folder.lock(_, _, is_shared) returned _ and not is_shared
-}
-
-// The caller hands over the folder's exclusive lock.
-fn open_locked(
-  take folder: io.Folder,
-  take lock: io.Lock,
-  sizing: Sizing = Sizing {},
-  crash_after: RecordCount? = none,
-) -> Engine {
+// Recovers if the log calls for it. The Engine keeps the tree's exclusive lock until it's dropped.
+pub fn Engine.new(take pager: Pager, history: History, take lock: io.Lock) -> Engine {
+  from pager
   claim if succeeds { result.batches.open.is_empty() }
 
   // Recovery is skipped only if the log has nothing to redo or undo, and it starts from the batches
   // that were open at the checkpoint.
   claim if succeeds {
-    any pager.open(_, _) returned (_, found) {
-      (found.records.is_empty() and found.checkpoint.batches.open.is_empty())
-        or any Engine.recover(_, given) returned _ { identical(given, found) }
-    }
+    (history.records.is_empty() and history.checkpoint.batches.open.is_empty())
+      or any Engine.recover(_, given) returned _ { identical(given, history) }
   }
 
   claim before Engine.recover(opened, given) { identical(opened.batches, given.checkpoint.batches) }
 
-  (pages, history) = pager.open(folder, sizing)
-  var engine = Engine { pager: pages, batches: history.checkpoint.batches, lock }
-  if crash_after is some(count) { engine.pager.crash_after(count) }
+  var engine = Engine { pager, batches: history.checkpoint.batches, lock }
   if not history.is_clean() { engine.recover(history) }
   engine
 }
-
-// Recovers if that's needed, and closes the tree again.
-pub fn recover(path: Path, crash_after: RecordCount? = none) {
-  _engine = open(path, crash_after: crash_after)
-}
-
-// Closes the tree, and gives up its lock.
-fn Engine.into_folder(take self) -> io.Folder { (take @pager).into_folder() }
 
 // Repeats all that was logged, committed or not, so that each page is as it was at the crash. Then
 // the batches that are still open can be rolled back in the usual way.

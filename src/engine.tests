@@ -1,14 +1,17 @@
 import system { FakeDisk }
 import ./helpers { Transcript }
+import ./opening { create, open_folder, open_to_write }
+import ./sizing { Sizing }
 
 with Trace = Transcript {}, Fs, Disk, FileInfo, FileControl = FakeDisk.new()
 
 // With a key of one letter, this fills exactly half a page.
 const half_page = "v".repeat(73)
 
-fn empty_engine(sizing: Sizing = Sizing {}) -> Engine {
+// Returns the folder of an empty tree.
+fn new_tree() -> io.Folder {
   create("db", Layout { page_size: 256 })
-  open("db", sizing)
+  open_folder("db")
 }
 
 // Opens a batch that gives each of the keys the same value.
@@ -35,7 +38,8 @@ fn Engine.leaves(edit self) -> Text {
 fn undo_lines() -> List<Text> { Trace.lines.filter(line => line.starts_with("undo")) }
 
 test "undo follows a key that another batch's split has moved" {
-  var engine = empty_engine()
+  db = new_tree()
+  var engine = open_to_write(db)
   engine.start("ann", "a c")
   engine.start("bob", "d")
   expect engine.leaves() == "1:a 2:cd"
@@ -50,14 +54,16 @@ test "undo follows a key that another batch's split has moved" {
 }
 
 test "a split outlives the batch that caused it" {
-  var engine = empty_engine()
+  db = new_tree()
+  var engine = open_to_write(db)
   engine.start("ann", "a b c")
   engine.roll_back("ann")
   expect engine.leaves() == "1: 2:"
 }
 
 test "undo follows a key whose page another batch has merged away" {
-  var engine = empty_engine()
+  db = new_tree()
+  var engine = open_to_write(db)
   engine.save("bob", "a b c")
   engine.start("ann", "c", "short")
   engine.save("bob", "b", none)
@@ -72,7 +78,8 @@ test "undo follows a key whose page another batch has merged away" {
 }
 
 test "undo doesn't touch an original page that has become a branch" {
-  var engine = empty_engine()
+  db = new_tree()
+  var engine = open_to_write(db)
   engine.save("bob", "a b c")
   engine.start("ann", "c", none)
   engine.save("bob", "b", none)
@@ -85,7 +92,8 @@ test "undo doesn't touch an original page that has become a branch" {
 }
 
 test "undo splits a page whose room another batch has taken" {
-  var engine = empty_engine()
+  db = new_tree()
+  var engine = open_to_write(db)
   engine.save("bob", "a c")
   engine.start("ann", "c", none)
   engine.save("bob", "b")
@@ -99,7 +107,8 @@ test "undo splits a page whose room another batch has taken" {
 }
 
 test "nobody else reads or changes a key that an open batch has changed" {
-  var engine = empty_engine()
+  db = new_tree()
+  var engine = open_to_write(db)
   engine.save("ann", "a", "first")
   engine.start("ann", "a", each(none, some("second")))
   engine.begin("bob")
@@ -111,7 +120,8 @@ test "nobody else reads or changes a key that an open batch has changed" {
 }
 
 test "a key is held until the batch's first change to it is taken back" {
-  var engine = empty_engine()
+  db = new_tree()
+  var engine = open_to_write(db)
   engine.save("bob", "a", "first")
   engine.start("ann", "b a", "second")
   engine.set("ann", "a", each(none, some("third")))
@@ -125,7 +135,8 @@ test "a key is held until the batch's first change to it is taken back" {
 }
 
 test "the end of a batch leaves alone a key that it took back" {
-  var engine = empty_engine()
+  db = new_tree()
+  var engine = open_to_write(db)
   engine.start("ann", "b a", "slip")
   _ = engine.take_back("ann")
   engine.start("bob", "a", "mine")
@@ -135,7 +146,8 @@ test "the end of a batch leaves alone a key that it took back" {
 }
 
 test "taking back may split a page, but never merges one" {
-  var engine = empty_engine()
+  db = new_tree()
+  var engine = open_to_write(db)
   engine.start("ann", "a c")
   engine.set("ann", "c", none)
   engine.save("bob", "b")
@@ -146,7 +158,8 @@ test "taking back may split a page, but never merges one" {
 }
 
 test "a refused step logs nothing" {
-  var engine = empty_engine()
+  db = new_tree()
+  var engine = open_to_write(db)
   engine.begin("ann")
   next_lsn = engine.pager.wal.next_lsn
   expect engine.begin("ann") fails Refusal.already_open
@@ -162,7 +175,8 @@ test "a refused step logs nothing" {
 }
 
 test "a page merges once a shorter value leaves it under a quarter full, and no sooner" {
-  var engine = empty_engine()
+  db = new_tree()
+  var engine = open_to_write(db)
   engine.save("ann", "a b c")
   engine.save("ann", "b", none)
 
@@ -174,7 +188,8 @@ test "a page merges once a shorter value leaves it under a quarter full, and no 
 }
 
 test "a sparse page isn't merged by a change that doesn't shrink it" {
-  var engine = empty_engine()
+  db = new_tree()
+  var engine = open_to_write(db)
   engine.start("ann", "a b c")
   engine.roll_back("ann")
   engine.start("bob", "a", "short")
@@ -197,7 +212,8 @@ fn Engine.checkpoints_during(edit self, changes: Int) -> List<(Int, Int)> {
 }
 
 test "the log starts over at its limit, or at the size of its checkpoint if that's more" {
-  var engine = empty_engine(Sizing { checkpoint_bytes: 1000 })
+  db = new_tree()
+  var engine = open_to_write(db, Sizing { checkpoint_bytes: 1000 })
   checkpoints = engine.checkpoints_during(1000)
   expect checkpoints.count(((_, size)) => size < 1000) >= 2
   expect checkpoints.count(((_, size)) => size > 2000) >= 2
@@ -206,12 +222,13 @@ test "the log starts over at its limit, or at the size of its checkpoint if that
   }
 
   engine.commit("ann")
-  expect wal.open(open_folder("db")).1.records.size < 1000
+  expect wal.read(db).records.size < 1000
 }
 
 test "the log may grow by twice the pages that it has had to copy, up to a limit" {
   (max_checkpoint_bytes, limit) = each((1 << 20, 2 * 5 * 256), (2000, 2000))
-  var engine = empty_engine(Sizing { checkpoint_bytes: 1000, max_checkpoint_bytes })
+  db = new_tree()
+  var engine = open_to_write(db, Sizing { checkpoint_bytes: 1000, max_checkpoint_bytes })
   engine.save("bob", "a b c d e f")
   expect engine.leaves() == "1:a 2:b 4:c 5:d 6:ef"
   engine.checkpoint()
@@ -225,13 +242,14 @@ test "the log may grow by twice the pages that it has had to copy, up to a limit
 fn crash(take _engine: Engine) { Trace.lines = [] }
 
 test "recovery keeps a commit and a split, and undoes the rest" {
-  var engine = empty_engine()
+  db = new_tree()
+  var engine = open_to_write(db)
   engine.start("ann", "a c")
   engine.save("bob", "d")
   crash(engine)
   io.open_to_write("db/log").add("torn")
 
-  engine = open("db")
+  engine = open_to_write(db)
   expect engine.leaves() == "1: 2:d"
   expect Trace.lines.join("\n") == """
     recovery: 8 records to redo after the checkpoint at record 3
@@ -253,23 +271,25 @@ test "recovery keeps a commit and a split, and undoes the rest" {
     """
 
   crash(engine)
-  _ = open("db")
+  _ = open_to_write(db)
   expect Trace.lines.is_empty()
 }
 
 test "a split survives a crash once its record is synced, and not before" {
-  var engine = empty_engine()
+  db = new_tree()
+  var engine = open_to_write(db)
   engine.start("ann", "a b c")
   is_synced = each(false, true)
   if is_synced { engine.save("bob", "") }
   crash(engine)
 
-  engine = open("db")
+  engine = open_to_write(db)
   expect engine.leaves() == if is_synced { "1: 2:" } else { "1:" }
 }
 
 test "compact starts no checkpoint, however much it logs" {
-  var engine = empty_engine(Sizing { checkpoint_bytes: 1, max_checkpoint_bytes: 1 })
+  db = new_tree()
+  var engine = open_to_write(db, Sizing { checkpoint_bytes: 1, max_checkpoint_bytes: 1 })
   engine.start("ann", "a b c")
   engine.roll_back("ann")
   engine.checkpoint()
@@ -287,7 +307,8 @@ fn move_files(from: Path, to: Path) {
 test "once its files are moved out, an engine keeps its commits in them, and saves no new log" {
   create("backup", Layout { page_size: 256 })
   backup = (io.read("backup/log"), io.read("backup/pages"))
-  var engine = empty_engine()
+  db = new_tree()
+  var engine = open_to_write(db)
   (has_saved_log, is_restored) = (each(false, true), each(false, true))
   if has_saved_log { engine.save("ann", "a") }
 
@@ -302,54 +323,58 @@ test "once its files are moved out, an engine keeps its commits in them, and sav
     expect io.list_names("db").is_empty()
   }
 
-  engine = open("old")
-  expect engine.leaves() == if has_saved_log { "1:ab" } else { "1:" }
+  moved = open_folder("old")
+  var reopened = open_to_write(moved)
+  expect reopened.leaves() == if has_saved_log { "1:ab" } else { "1:" }
 }
 
 test "a torn end is dropped even if nothing else is left to recover" {
-  crash(empty_engine())
+  db = new_tree()
   io.open_to_write("db/log").add("torn")
-  _ = open("db")
+  _ = open_to_write(db)
   expect Trace.lines.any(line => line.contains("unfinished write of 4 bytes"))
-  expect wal.open(open_folder("db")).1.torn_size == 0
+  expect wal.read(db).torn_size == 0
 }
 
 test "recovery undoes entries that a flush or a checkpoint has put in the page file" {
-  var engine = empty_engine()
+  db = new_tree()
+  var engine = open_to_write(db)
   engine.start("ann", "a c")
   engine.save("bob", "d")
   if each(false, true) { engine.flush() } else { engine.checkpoint() }
   crash(engine)
 
-  engine = open("db")
+  engine = open_to_write(db)
   expect engine.leaves() == "1: 2:d"
 }
 
 test "a recovery that crashed goes on from its last undo" {
-  var engine = empty_engine()
+  db = new_tree()
+  var engine = open_to_write(db)
   engine.start("ann", "a c")
   engine.save("bob", "d")
   crash(engine)
-  expect open("db", crash_after: 1) fails pager.Crashed {}
+  expect open_to_write(db, crash_after: 1) fails pager.Crashed {}
 
-  engine = open("db")
+  engine = open_to_write(db)
   expect engine.leaves() == "1: 2:d"
   expect Trace.lines.has("roll back ann: 1 change to undo, after 1 undone before the crash")
   expect undo_lines().count(line => line.contains("removed")) == 2
 }
 
 test "recovery counts only the changes that weren't taken back" {
-  var engine = empty_engine()
+  db = new_tree()
+  var engine = open_to_write(db)
   engine.start("ann", "a b c", "draft")
   if each(false, true) { engine.checkpoint() }
   _ = engine.take_back("ann")
   engine.save("bob", "c", "kept")
   crash(engine)
-  expect open("db", crash_after: 1) fails pager.Crashed {}
+  expect open_to_write(db, crash_after: 1) fails pager.Crashed {}
   expect Trace.lines.any(line => line.ends_with(": ann takes back c on page 1"))
   expect Trace.lines.has("roll back ann: 2 changes to undo")
 
-  engine = open("db")
+  engine = open_to_write(db)
   expect Trace.lines.has("roll back ann: 1 change to undo, after 1 undone before the crash")
   expect engine.leaves() == "1:c" and engine.active_workers().is_empty()
   expect engine.get("cy", "c") == "kept"

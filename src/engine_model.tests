@@ -7,6 +7,7 @@ import ./damage { Damage }
 import ./engine { Engine, Refusal, scan_entries, survey_pages }
 import ./helpers { Transcript }
 import ./node { KeyRange }
+import ./opening
 import ./page { Layout, PageSize }
 import ./pager { Crashed, RecordCount }
 import ./sizing { Sizing }
@@ -61,7 +62,7 @@ type Trial {
 }
 
 fn Trial.new(seed: Int, page_size: PageSize = 256) -> Trial {
-  _ = pager.create(io.Folder.open_or_create("db"), Layout { page_size })
+  pager.create(io.Folder.open_or_create("db"), Layout { page_size })
   Trial { rng: random.new(seed), page_size }
 }
 
@@ -185,7 +186,8 @@ fn Trial.check_recovered(edit self, edit store: Engine) {
 
 // Recovers, works for a while, and then drops the engine without warning.
 fn Trial.session(edit self, sizing: Sizing, steps: Int, crash_after: RecordCount? = none) {
-  var store = engine.open("db", sizing, crash_after)
+  folder = opening.open_folder("db")
+  var store = opening.open_to_write(folder, sizing, crash_after)
   @check_recovered(edit store)
   for _ in 0..steps { @step(edit store) }
   _ = @check_leaves(edit store)
@@ -266,7 +268,8 @@ test "a log that has lost its end is reported, or else leaves an earlier commit'
   set_time_limit(120s)
   var trial = Trial.new(seed), logs = List<List<u8>>(), states = List<Map<Text, Text>>()
   trial.session(Sizing {}, 60)
-  var store = engine.open("db", trial.random_sizing())
+  folder = opening.open_folder("db")
+  var store = opening.open_to_write(folder, trial.random_sizing())
   trial.check_recovered(edit store)
   for _ in 0..=trial.rng.below(60) {
     logs.push(io.read("db/log"))
@@ -286,8 +289,9 @@ test "a log that has lost its end is reported, or else leaves an earlier commit'
   }
 
   io.save("db/log", log)
-  store = engine.open("db") catch Damage(_) { return }
-  expect states.has(entries_of(edit store))
+  after_restart = opening.open_folder("db")
+  var recovered = opening.open_to_write(after_restart) catch Damage(_) { return }
+  expect states.has(entries_of(edit recovered))
 }
 
 fn crash(take _store: Engine) {}
@@ -330,7 +334,7 @@ test "a stand-in for the page file gives the committed entries, or is refused an
     :other_trees => io.save("db/pages", other_pages)
   }
 
-  engine.recover("db") catch Damage(_) | io.Error { reason: :missing, .. } {
+  opening.recover("db") catch Damage(_) | io.Error { reason: :missing, .. } {
     expect io.read("db/log") == log
     io.save("db/pages", pages)
   }

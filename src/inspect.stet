@@ -1,8 +1,8 @@
 // Prints the tree's pages and the log's records for people to read.
-import ./engine { Reader }
+import ./reader { Reader }
 import ./page { Page }
 import ./survey { Summary }
-import ./wal
+import ./wal { History }
 
 pub fn print_tree(edit reader: Reader) {
   summary = reader.survey((position, page) => {
@@ -29,11 +29,7 @@ pub fn print_summary(summary: Summary) {
   Console.print("{counts.join(", ")}, height {summary.height}")
 }
 
-// Shows what recovery would find, without recovering.
-pub fn print_log(path: Path) {
-  folder = engine.open_folder(path)
-  _lock = folder.lock(shared: true)
-  (_, history) = wal.open(folder)
+pub fn print_log(history: History) {
   Console.print("{history.checkpoint_lsn}: checkpoint")
   for worker, batch in history.checkpoint.batches.open {
     Console.print("  {worker} is open, with {batch.left_to_undo().with_noun("change", "changes")}")

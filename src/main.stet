@@ -3,11 +3,12 @@ import cli
 import io
 import system
 import ./damage { Damage }
-import ./engine { Reader }
 import ./inspect
 import ./node { KeyRange }
+import ./opening
 import ./page { Layout, PageSize }
 import ./pager { Crashed, RecordCount }
+import ./reader { Reader }
 import ./runner
 import ./scheduler
 import ./script { Script }
@@ -109,7 +110,7 @@ fn print_held_trace() {
 }
 
 fn open_reader(folder: cli.File) -> Reader {
-  reader = engine.open_to_read(folder.path()) catch e {
+  reader = opening.open_to_read(folder.path()) catch e {
     print_held_trace()
     fail e
   }
@@ -129,7 +130,7 @@ fn read_script(file: cli.FileOrDash) -> Script {
 }
 
 // Every script is read first, so that a mistake in one changes nothing.
-fn run_scripts(folder: Path, files: [cli.FileOrDash], options: RunOptions) -> Exit {
+fn run_scripts(path: Path, files: [cli.FileOrDash], options: RunOptions) -> Exit {
   scripts = files.map(file => read_script(file)) catch io.Error(e) {
     return report(:bad_input, "{e}")
   }
@@ -137,7 +138,8 @@ fn run_scripts(folder: Path, files: [cli.FileOrDash], options: RunOptions) -> Ex
   steps = script.schedule(scripts, options.seed)
   var sizing = Sizing {}
   if options.cache_pages is some(pages) { sizing.cache = :fixed(pages) }
-  var store = engine.open(folder, sizing, options.crash_after)
+  folder = opening.open_folder(path)
+  var store = opening.open_to_write(folder, sizing, options.crash_after)
   refused = if options.wait {
     scheduler.run(edit store, steps)
   } else {
@@ -164,10 +166,10 @@ fn execute(command: Command) -> Exit {
   ]
 
   match command {
-    :init(folder, options) => engine.create(folder.path(), Layout { page_size: options.page_size })
+    :init(folder, options) => opening.create(folder.path(), Layout { page_size: options.page_size })
     :run(folder, files, options) => return run_scripts(folder.path(), files, options)
     :recover(folder, options) => {
-      engine.recover(folder.path(), options.crash_after)
+      opening.recover(folder.path(), options.crash_after)
       Console.print("nothing is left to recover")
     }
     :scan(folder, options) => {
@@ -187,7 +189,7 @@ fn execute(command: Command) -> Exit {
       var reader = open_reader(folder)
       inspect.print_summary(reader.survey((_, _) => {}))
     }
-    :log(folder) => inspect.print_log(folder.path())
+    :log(folder) => opening.show_log(folder.path(), inspect.print_log)
   }
 
   :done

@@ -33,33 +33,19 @@ pub type Pager {
 }
   claim lru.is_well_formed(@cache)
 
-// Saves the log of an empty tree, and hands the folder back. Its first recovery makes the page
-// file.
-pub fn create(take folder: io.Folder, layout: Layout) -> io.Folder {
-  if has_tree(folder) {
-    fail io.Error { path: folder.name.trim_suffix("/"), reason: :exists }
-  }
-
+// Saves the log of an empty tree, in place of any log that's there. Its first recovery makes the
+// page file.
+pub fn create(folder: io.Folder, layout: Layout) {
   tree_id = u64(clock.random_id(Int.max_value()))
   checkpoint = Checkpoint { layout, page_count: 0, batches: Batches.new(), tree_id }
   var log = Wal.new(folder, checkpoint)
   header = Image { id: header_id, page: :header(Header { root: 1, page_count: 2 }) }
   _ = log.append(:action(:create, [header, Image { id: 1, page: :leaf(Frozen.of(Node.new())) }]))
   log.sync()
-  log.into_folder()
-}
-
-// A log that has never been recovered doesn't count. A `create` that was cut short left it, and a
-// power cut could still take it away.
-fn has_tree(folder: io.Folder) -> Bool {
-  if page_file.exists(folder) { return true }
-  if not wal.exists(folder) { return false }
-  (_, history) = wal.open(folder)
-  history.checkpoint.page_count > 0
 }
 
 // The caller has to apply the history's records before it reads a page.
-pub fn open(take folder: io.Folder, sizing: Sizing) -> (Pager, History) {
+pub fn open(folder: io.Folder, sizing: Sizing) -> (Pager, History) {
   claim if succeeds {
     any page_file.open(_, history) returned _ { history == result.1 }
   }
@@ -67,10 +53,8 @@ pub fn open(take folder: io.Folder, sizing: Sizing) -> (Pager, History) {
   (log, history) = wal.open(folder)
   file = page_file.open(folder, history)
   cache = Lru.new<PageId, Cached>(sizing.cache.first_pages(), max_weight: 0)
-  (Pager { layout: file.layout, wal: Wal.resume(folder, log), file, cache, sizing }, history)
+  (Pager { layout: file.layout, wal: log, file, cache, sizing }, history)
 }
-
-pub fn Pager.into_folder(take self) -> io.Folder { (take @wal).into_folder() }
 
 pub Pager is PageSource {
   fn fetch(edit self, id: PageId) -> Page { @cached(id).page }

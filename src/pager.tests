@@ -8,8 +8,8 @@ import ./sizing { CacheSize }
 
 with Fs, Disk, FileInfo, FileControl = FakeDisk.new()
 
-fn reopened(cache: CacheSize = :fixed(8)) -> Pager {
-  var (pager, history) = open(here(), Sizing { cache })
+fn reopened(folder: io.Folder, cache: CacheSize = :fixed(8)) -> Pager {
+  var (pager, history) = open(folder, Sizing { cache })
   for logged in history.records { pager.apply(logged.lsn, logged.record) }
   pager
 }
@@ -20,32 +20,35 @@ fn Pager.leaf(edit self, id: PageId) -> Frozen<Leaf> {
 }
 
 // Returns a pager that has changed a key since its checkpoint.
-fn with_one_update(cache: CacheSize = :fixed(8)) -> Pager {
-  _ = create(here(), Layout { page_size: 256 })
-  var pager = reopened(cache)
+fn with_one_update(folder: io.Folder, cache: CacheSize = :fixed(8)) -> Pager {
+  create(folder, Layout { page_size: 256 })
+  var pager = reopened(folder, cache)
   pager.checkpoint(Batches.new())
   _ = pager.log(:update("ann", Change { key: "a", before: none, page: 1 }, "report"))
   pager
 }
 
 test "a page that's evicted has its log synced first" {
-  var pager = with_one_update(:fixed(1))
+  folder = here()
+  var pager = with_one_update(folder, :fixed(1))
   _ = pager.header()
   Disk.restart(each(0..10))
-  pager = reopened()
-  expect pager.leaf(1).get("a") == "report"
+  after_restart = here()
+  var recovered = reopened(after_restart)
+  expect recovered.leaf(1).get("a") == "report"
 }
 
 // Returns a pager whose cache is full with one changed page, and may grow to two. It's fixed until
 // then, or making the tree would already have grown it.
-fn with_room_to_grow() -> Pager {
-  var pager = with_one_update(:fixed(1))
+fn with_room_to_grow(folder: io.Folder) -> Pager {
+  var pager = with_one_update(folder, :fixed(1))
   pager.sizing.cache = :growing(1, 2 * 256)
   pager
 }
 
 test "a cache grows to keep a changed page, but not past its limit" {
-  var pager = with_room_to_grow()
+  folder = here()
+  var pager = with_room_to_grow(folder)
   _ = pager.header()
   expect pager.cache.size() == 2 and not io.read("pages").contains("report")
 
@@ -54,55 +57,48 @@ test "a cache grows to keep a changed page, but not past its limit" {
 }
 
 test "a cache doesn't grow to keep a page that hasn't changed" {
-  var pager = with_room_to_grow()
+  folder = here()
+  var pager = with_room_to_grow(folder)
   pager.flush()
   _ = pager.header()
   expect pager.cache.size() == 1
 }
 
 test "redo repairs a torn page" {
-  var pager = with_one_update()
+  folder = here()
+  var pager = with_one_update(folder)
   pager.flush()
   io.open_to_write("pages").write_at(256 + 30, "torn")
-  pager = reopened()
+  pager = reopened(folder)
   expect pager.leaf(1).get("a") == "report"
 }
 
 test "a page that's damaged, misplaced or missing is reported" {
-  var pager = with_one_update()
+  folder = here()
+  var pager = with_one_update(folder)
   pager.checkpoint(Batches.new())
   stored = io.read("pages")
   header = stored[..256]
   io.save("pages", header + each(List.filled(256, u8(1)), copy header))
-  pager = reopened()
+  pager = reopened(folder)
   expect pager.page(1) fails Damage.page(1)
 
   io.save("pages", header)
-  expect open(here(), Sizing {}) fails Damage.short_pages
-}
-
-test "a tree isn't created over another, even one that has lost a file" {
-  _ = with_one_update()
-  if each(none, some("log"), some("pages")) is some(name) { io.remove("./{name}") }
-  expect create(here(), Layout { page_size: 256 }) fails io.Error { reason: :exists, .. }
-}
-
-test "a creation that was cut short can be done again" {
-  _ = create(here(), Layout { page_size: 256 })
-  _ = create(here(), Layout { page_size: 512 })
-  expect reopened().layout.page_size == 512
+  expect open(folder, Sizing {}) fails Damage.short_pages
 }
 
 test "pages that the log couldn't bring back aren't cut off" {
-  var pager = with_one_update()
+  folder = here()
+  var pager = with_one_update(folder)
   pager.flush()
   io.open_to_write("pages").add("a page that the log knows nothing of")
-  expect open(here(), Sizing {}) fails Damage.stale_log
+  expect open(folder, Sizing {}) fails Damage.stale_log
   expect io.read("pages").ends_with("nothing of")
 }
 
 test "a log that has lost just the last record of a page is reported, even if the mark is torn" {
-  var pager = with_one_update()
+  folder = here()
+  var pager = with_one_update(folder)
   pager.sync_log()
   older_log = io.read("log")
   _ = pager.log(:update("ann", Change { key: "b", before: none, page: 1 }, "report"))
@@ -111,31 +107,37 @@ test "a log that has lost just the last record of a page is reported, even if th
     io.open_to_write("pages").write_at(page_file.mark_offset, "torn")
   }
 
-  expect open(here(), Sizing {}) succeeds
+  expect open(folder, Sizing {}) succeeds
 
   io.save("log", older_log)
-  expect open(here(), Sizing {}) fails Damage.stale_log
+  expect open(folder, Sizing {}) fails Damage.stale_log
 }
 
 test "a power cut can't keep an evicted page, and lose the mark that has it checked" {
-  var pager = with_one_update(:fixed(1))
+  folder = here()
+  var pager = with_one_update(folder, :fixed(1))
   older_log = io.read("log")
   _ = pager.header()
   Disk.restart(each(0..20))
   io.save("log", older_log)
-  if io.read("pages").contains("report") { expect open(here(), Sizing {}) fails Damage.stale_log }
+  after_restart = here()
+  if io.read("pages").contains("report") {
+    expect open(after_restart, Sizing {}) fails Damage.stale_log
+  }
 }
 
 test "a power cut that tears both the mark and a page is recovered from" {
-  var pager = with_one_update()
+  folder = here()
+  var pager = with_one_update(folder)
   pager.flush()
   for at in [page_file.mark_offset, 256 + 30] { io.open_to_write("pages").write_at(at, "torn") }
-  pager = reopened()
+  pager = reopened(folder)
   expect pager.leaf(1).get("a") == "report"
 }
 
 test "a page file with no mark and no records' numbers is still read" {
-  var pager = with_one_update()
+  folder = here()
+  var pager = with_one_update(folder)
   pager.checkpoint(Batches.new())
   var pages = List<u8>()
   for id in 0..2 {
@@ -144,21 +146,23 @@ test "a page file with no mark and no records' numbers is still read" {
   }
 
   io.save("pages", pages)
-  pager = reopened()
+  pager = reopened(folder)
   expect pager.leaf(1).get("a") == "report"
 }
 
 test "a flushed page outlives a power cut" {
-  var pager = with_one_update()
+  folder = here()
+  var pager = with_one_update(folder)
   pager.flush()
   Disk.restart(each(0..10))
   expect io.read("pages").contains("report")
 }
 
 test "opening a tree that stopped cleanly reads none of its pages" {
-  var pager = with_one_update()
+  folder = here()
+  var pager = with_one_update(folder)
   pager.checkpoint(Batches.new())
   ahead = Stored { page: pager.page(1), lsn: 1000 }
   io.open_to_write("pages").write_at(256, page_file.encode(1, ahead))
-  expect open(here(), Sizing {}) succeeds
+  expect open(folder, Sizing {}) succeeds
 }

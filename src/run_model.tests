@@ -5,6 +5,7 @@ import system { FakeDisk, FakeStdout, Stdout }
 import ./engine { scan_entries }
 import ./helpers { Transcript }
 import ./node { KeyRange }
+import ./opening
 import ./page { Layout }
 import ./pager { Crashed, RecordCount }
 import ./runner
@@ -223,17 +224,19 @@ fn run_lines(
     }
   }
 
-  engine.create("db", Layout { page_size: 256 })
-  var store = engine.open("db", Sizing { cache: :fixed(2 + rng.below(8)) }, crash_after)
   scripts = [Script { name: "random", text }]
   steps = script.schedule(scripts, none)
+  opening.create("db", Layout { page_size: 256 })
+  folder = opening.open_folder("db")
+  var store = opening.open_to_write(folder, Sizing { cache: :fixed(2 + rng.below(8)) }, crash_after)
   if can_wait { scheduler.run(edit store, steps) } else { runner.run(edit store, steps) }
 }
 
 fn printed_lines() -> List<Text> { Stdout.out.utf8_lossy().lines().map(line => copy line) }
 
 fn stored_entries() -> Map<Text, Text> {
-  var store = engine.open("db"), entries = Map<Text, Text>()
+  folder = opening.open_folder("db")
+  var store = opening.open_to_write(folder), entries = Map<Text, Text>()
   scan_entries(edit store, KeyRange {}, (key, value) => { entries[key] = value })
   entries
 }

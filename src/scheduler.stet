@@ -14,6 +14,7 @@ type Scheduler {
 
 // Returns the number of refusals. Batches that are left open are rolled back.
 pub fn run(edit engine: Engine, steps: [Step]) -> Int {
+  from steps  // The compiler can't tell that the backlogs lend the engine nothing.
   claim before Runner.refuse(_, _, _, refusal) { refusal is not :held_by(_) }
   claim if succeeds { engine.batches.open.is_empty() }
 

@@ -1,3 +1,4 @@
+import io
 import random
 import system { FakeDisk }
 import ./batches { Change }
@@ -8,9 +9,9 @@ import ./survey { Summary }
 
 with Trace = Transcript {}, Fs, Disk, FileInfo, FileControl = FakeDisk.new()
 
-fn empty_tree() -> Pager {
-  _ = pager.create(here(), Layout { page_size: 256 })
-  var (pages, history) = pager.open(here(), Sizing { cache: :fixed(1000) })
+fn empty_tree(folder: io.Folder) -> Pager {
+  pager.create(folder, Layout { page_size: 256 })
+  var (pages, history) = pager.open(folder, Sizing { cache: :fixed(1000) })
   for logged in history.records { pages.apply(logged.lsn, logged.record) }
   pages
 }
@@ -37,7 +38,8 @@ fn shuffled_keys(seed: Int) -> List<Text> {
 }
 
 test "a full leaf splits, and the tree grows a root" {
-  var pages = empty_tree()
+  folder = here()
+  var pages = empty_tree(folder)
   for key in ["a", "b", "c"] { set(edit pages, key, "v".repeat(73)) }
   expect Trace.lines == ["split page 1: keys from b move to page 2 (finished action, record 5)"]
   expect summary(edit pages) == Summary { entries: 3, leaves: 2, branches: 1, height: 2 }
@@ -46,7 +48,8 @@ test "a full leaf splits, and the tree grows a root" {
 }
 
 test "every key is found, in order, after branches have split" (seed: Int) {
-  var pages = empty_tree()
+  folder = here()
+  var pages = empty_tree(folder)
   keys = shuffled_keys(seed)
   for at, key in keys { set(edit pages, key, "v".repeat(at % 59)) }
   expect summary(edit pages).height >= 3
@@ -55,7 +58,8 @@ test "every key is found, in order, after branches have split" (seed: Int) {
 }
 
 test "a page that doesn't suit its place in the tree is reported" {
-  var pages = empty_tree()
+  folder = here()
+  var pages = empty_tree(folder)
   for key in ["a", "b", "c"] { set(edit pages, key, "v".repeat(73)) }
   misplaced = pages.page(each(0, 1, 3))
   _ = pages.log(:image(Image { id: 2, page: misplaced }))
@@ -65,7 +69,8 @@ test "a page that doesn't suit its place in the tree is reported" {
 
 // The other tests take the survey's word that a tree is sound.
 test "the survey reports a page that's lost, or is both in the tree and free" {
-  var pages = empty_tree()
+  folder = here()
+  var pages = empty_tree(folder)
   for key in ["a", "b", "c"] { set(edit pages, key, "v".repeat(73)) }
   sound = pages.header()
   (header, damaged) =
@@ -75,7 +80,8 @@ test "the survey reports a page that's lost, or is both in the tree and free" {
 }
 
 test "the survey reports leaves of different depths" {
-  var pages = empty_tree()
+  folder = here()
+  var pages = empty_tree(folder)
   for key in ["a", "b", "c"] { set(edit pages, key, "v".repeat(73)) }
 
   // Page 2 becomes a branch with the same range, whose only child is the leaf that it was.
@@ -92,7 +98,8 @@ test "the survey reports leaves of different depths" {
 }
 
 test "an emptied leaf merges, the root goes, and their pages are used again" {
-  var pages = empty_tree()
+  folder = here()
+  var pages = empty_tree(folder)
   for key in ["a", "b", "c"] { set(edit pages, key, "v".repeat(73)) }
   set(edit pages, "a", none)
   merge_sparse(edit pages, "a")
@@ -104,7 +111,8 @@ test "an emptied leaf merges, the root goes, and their pages are used again" {
 }
 
 test "a sparse leaf stays if its neighbor is too full" {
-  var pages = empty_tree()
+  folder = here()
+  var pages = empty_tree(folder)
   for key in ["a", "b", "c"] { set(edit pages, key, "v".repeat(73)) }
   set(edit pages, "a", "")
   merge_sparse(edit pages, "a")
@@ -112,7 +120,8 @@ test "a sparse leaf stays if its neighbor is too full" {
 }
 
 test "merges lose no key, and shrink an emptied tree to one leaf" (seed: Int, is_eager: Bool) {
-  var pages = empty_tree(), keys = shuffled_keys(seed)
+  folder = here()
+  var pages = empty_tree(folder), keys = shuffled_keys(seed)
   for at, key in keys.sorted() { set(edit pages, key, "v".repeat(at % 59)) }
   while keys.pop() is some(key) {
     set(edit pages, key, none)

@@ -54,7 +54,7 @@ type Storage = unsaved(frames: List<u8>, replaces: io.File?) | saved(io.File)
 const file_name = "log"
 
 pub type Wal {
-  folder: io.Folder,
+  folder: read io.Folder,
   storage: Storage = :unsaved([], none),
   buffer: List<u8> = [],  // the records of the next frame
   buffer_lsn: Lsn = 1,    // the number of the first of those
@@ -65,21 +65,11 @@ pub type Wal {
 }
 
 // Returns a log that has no file until its first sync.
-pub fn Wal.new(take folder: io.Folder, take checkpoint: Checkpoint) -> Wal {
+pub fn Wal.new(folder: io.Folder, take checkpoint: Checkpoint) -> Wal {
   var wal = Wal { folder }
   wal.start_over(checkpoint)
   wal
 }
-
-// What it takes to go on with a log that has been read.
-pub type LogFile { file: io.File, frames: List<u8>, next_lsn: Lsn }
-
-pub fn Wal.resume(take folder: io.Folder, take found: LogFile) -> Wal {
-  LogFile { file, frames, next_lsn } = take found
-  Wal { folder, storage: :unsaved(frames, file), buffer_lsn: next_lsn, next_lsn }
-}
-
-pub fn Wal.into_folder(take self) -> io.Folder { take @folder }
 
 pub fn exists(folder: io.Folder) -> Bool { folder.exists(file_name) }
 
@@ -87,7 +77,7 @@ pub fn exists(folder: io.Folder) -> Bool { folder.exists(file_name) }
 // are.
 pub fn read_if_clean(folder: io.Folder) -> History? {
   if not may_be_clean(folder.open(file_name)) { return none }
-  (_, history) = open(folder)
+  history = read(folder)
   if history.is_clean() { history } else { none }
 }
 
@@ -109,14 +99,18 @@ fn may_be_clean(file: io.File) -> Bool {
   true
 }
 
-pub fn open(folder: io.Folder) -> (LogFile, History) {
+pub fn read(folder: io.Folder) -> History { parse(folder.open(file_name).read_all()).0 }
+
+// Reads the log, to go on with it.
+pub fn open(folder: io.Folder) -> (Wal, History) {
   file = folder.open(file_name)
   var stored = file.read_all()
   (history, records_end) = parse(stored)
 
   // A run's first sync adds a frame even if it has no records, so empty ones would pile up.
   stored.truncate(records_end)
-  (LogFile { file, frames: stored, next_lsn: history.next_lsn() }, history)
+  next_lsn = history.next_lsn()
+  (Wal { folder, storage: :unsaved(stored, file), buffer_lsn: next_lsn, next_lsn }, history)
 }
 
 // Adds a record in memory. A crash loses it unless it has been synced.

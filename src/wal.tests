@@ -9,8 +9,10 @@ fn empty_checkpoint() -> Checkpoint {
   Checkpoint { layout: Layout { page_size: 256 }, page_count: 0, batches: Batches.new() }
 }
 
-fn synced_log(workers: [Str]) -> Wal {
-  var wal = Wal.new(here(), empty_checkpoint())
+fn synced_log(folder: io.Folder, workers: [Str]) -> Wal {
+  from folder
+
+  var wal = Wal.new(folder, empty_checkpoint())
   wal.sync()
   for worker in workers { add_synced(edit wal, worker) }
   wal
@@ -22,28 +24,31 @@ fn add_synced(edit wal: Wal, worker: Str) {
 }
 
 fn saved_records() -> List<(Int, Record)> {
-  open(here()).1.records.map(logged => (Int(logged.lsn), logged.record))
+  read(here()).records.map(logged => (Int(logged.lsn), logged.record))
 }
 
 test "only what was synced is in the log after a power cut" {
-  var wal = synced_log(["ann", "bob"])
+  folder = here()
+  var wal = synced_log(folder, ["ann", "bob"])
   _ = wal.append(:begin("cy"))
   Disk.restart(each(0..10))
   expect saved_records() == [(2, :begin("ann")), (3, :begin("bob"))]
 }
 
 test "a torn end is dropped, and the log goes on from its last whole frame" {
-  _ = synced_log(["ann", "bob"])
+  folder = here()
+  _ = synced_log(folder, ["ann", "bob"])
   stored = io.read("log")
   io.save("log", stored[..stored.size - each(1..25)])
 
-  var wal = Wal.resume(here(), open(here()).0)
+  var wal = open(folder).0
   add_synced(edit wal, "cy")
   expect saved_records() == [(2, :begin("ann")), (3, :begin("cy"))]
 }
 
 test "damage before the last frame is reported, and not taken for a torn end" {
-  var wal = synced_log(["ann"])
+  folder = here()
+  var wal = synced_log(folder, ["ann"])
   last_frame = io.read("log").size
   add_synced(edit wal, "bob")
 
@@ -53,7 +58,8 @@ test "damage before the last frame is reported, and not taken for a torn end" {
 }
 
 test "a checkpoint replaces the log, and an old log's frames aren't replayed after it" {
-  var wal = synced_log(["ann"])
+  folder = here()
+  var wal = synced_log(folder, ["ann"])
   old_log = io.read("log")
   wal.start_over(empty_checkpoint())
   add_synced(edit wal, "bob")
@@ -69,6 +75,8 @@ fn add_empty_frames(wal: Wal, count: Size) {
 }
 
 test "a log counts as clean exactly when it has nothing to recover, whatever its size" {
+  folder = here()
+
   // These numbers take the most space that they can.
   var checkpoint = Checkpoint {
     layout: Layout { page_size: 65_536 },
@@ -80,11 +88,11 @@ test "a log counts as clean exactly when it has nothing to recover, whatever its
   name = "a".repeat(each(1, 2 * max_clean_size))
   (has_batch, has_record, is_torn) = (each(false, true), each(false, true), each(false, true))
   if has_batch { checkpoint.batches.begin(name) }
-  var wal = Wal.new(here(), checkpoint)
+  var wal = Wal.new(folder, checkpoint)
   wal.sync()
   add_empty_frames(wal, each(0, 1, 60, 10_000))
   if has_record { add_synced(edit wal, name) }
   add_empty_frames(wal, each(0, 1, 60))
   if is_torn { io.open_to_write("log").add(name) }
-  expect (read_if_clean(here()) is none) == (has_batch or has_record or is_torn)
+  expect (read_if_clean(folder) is none) == (has_batch or has_record or is_torn)
 }

@@ -2,8 +2,8 @@
 import io
 import random
 import system { Disk, FakeDisk, no_limit }
-import ./engine
 import ./helpers { Transcript }
+import ./opening
 import ./page { Layout, PageSize }
 import ./sizing { Sizing }
 import ./trace { Trace }
@@ -37,10 +37,11 @@ fn bytes_so_far() -> Int { Disk.write_at.calls.sum(call => call.args.data.size) 
 // The log's limit is scaled down, so that this small tree outgrows it.
 fn bytes_written(order: Order, page_size: PageSize, batch_size: Int, limit: Int = no_limit) -> Int {
   io.remove_tree("db")
-  engine.create("db", Layout { page_size })
+  opening.create("db", Layout { page_size })
   before = bytes_so_far()
   for value in reports {
-    var store = engine.open("db", Sizing { checkpoint_bytes: 256 << 10 })
+    folder = opening.open_folder("db")
+    var store = opening.open_to_write(folder, Sizing { checkpoint_bytes: 256 << 10 })
     for at, key in order.keys() {
       if at % batch_size == 0 { store.begin("ann") }
       store.set("ann", key, value)
@@ -65,9 +66,10 @@ test "reports in any order write at most three times what they do in key order" 
 test "by default, a changed page isn't written until a checkpoint, whatever else is read" {
   set_time_limit(120s)
   keys = each(Order.all).keys()
-  engine.create("db", Layout { page_size: 256 })
+  opening.create("db", Layout { page_size: 256 })
   for value in reports {
-    var store = engine.open("db")
+    folder = opening.open_folder("db")
+    var store = opening.open_to_write(folder)
     pages = io.read("db/pages")
     store.begin("ann")
     for at, key in keys {
