@@ -9,7 +9,8 @@ import ./record { Record, Write }
 import ./trace { Trace }
 import ./tree
 import ./undo
-import ./wal { History, Logged, Wal }
+import ./history { History, Logged }
+import ./wal { Wal }
 
 // Why a step wasn't taken. Nothing has changed, and an open batch stays open.
 pub type Refusal =

@@ -2,7 +2,7 @@ test "a frame reads back, whatever follows it" (stamp: Size, payload: List<u8>, 
   frame = Frame { stamp, payload }
   stored = frame.encode() + rest
   expect decode(stored) == frame
-  expect frame.size() == stored.size - rest.size
+  expect peek_size(stored) == stored.size - rest.size
 }
 
 test "a frame that's cut short, or has any bit flipped, is refused" {

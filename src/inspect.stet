@@ -2,7 +2,7 @@
 import ./reader { Reader }
 import ./page { Page }
 import ./survey { Summary }
-import ./wal { History }
+import ./history { History }
 
 pub fn print_tree(edit reader: Reader) {
   summary = reader.survey((position, page) => {

@@ -8,7 +8,8 @@ import ./page_file { PageFile }
 import ./pager { RecordCount }
 import ./reader { Reader }
 import ./sizing { Sizing }
-import ./wal { History }
+import ./history { History }
+import ./wal
 
 // How long a reader waits for the exclusive lock before it looks at the log again.
 const recheck_interval = 50ms
@@ -84,7 +85,7 @@ pub fn open_to_read(path: Path) -> Reader {
 fn reader_if_clean(folder: io.Folder) -> Reader? {
   // The log has nothing to redo or undo, and the page file goes with it.
   claim if succeeds and result is not none {
-    any wal.read(_) returned found {
+    any wal.read_if_clean(_) returned some(found) {
       found.records.is_empty()
         and found.checkpoint.batches.open.is_empty()
         and any PageFile.check_against(_, history) returned _ { identical(history, found) }

@@ -6,7 +6,7 @@ import ./damage { Damage }
 import ./frame { Frame }
 import ./page { Layout, Page, PageId, header_id }
 import ./record { TreeId }
-import ./wal { History, Lsn }
+import ./history { History, Lsn }
 
 const file_name = "pages"
 

@@ -11,7 +11,8 @@ import ./page_file { PageFile, Stored }
 import ./page_source { PageSource }
 import ./record { Checkpoint, Image, Record, Write }
 import ./sizing { Sizing }
-import ./wal { History, Lsn, Wal }
+import ./history { History, Lsn }
+import ./wal { Wal }
 
 pub type RecordCount = Int where it >= 1
 

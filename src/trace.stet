@@ -3,7 +3,7 @@ import ./batches { Change }
 import ./page { PageId }
 import ./record { Action }
 import ./undo { Obstacle }
-import ./wal { Logged, Lsn }
+import ./history { Logged, Lsn }
 
 pub type Event =
   | action(Lsn, Action)

@@ -1,50 +1,10 @@
-// The write-ahead log. Each sync adds one frame, which is stamped with its first record's number.
-// So a crash can tear only the last frame, and a bad frame with a good one after it is damage.
+// The write-ahead log. Each sync adds one frame of records, and history.stet reads them back.
 import bytes
 import file_details
 import io
-import ./damage { Damage }
 import ./frame { Frame }
-import ./page { PageId }
+import ./history { History, Lsn }
 import ./record { Checkpoint, Record }
-
-// A log sequence number. Records are numbered from 1, and the count goes on from log to log.
-pub type Lsn = Size
-
-pub data Logged { lsn: Lsn, record: Record }
-
-// What a log held when it was opened. `records` are those after the checkpoint, and `torn_size` is
-// the number of bytes that an unfinished write left at the end.
-pub data History {
-  checkpoint: Checkpoint,
-  checkpoint_lsn: Lsn,
-  records: List<Logged>,
-  torn_size: Size,
-}
-
-// Whether the page file alone holds exactly the committed entries.
-pub fn History.is_clean(self) -> Bool {
-  @records.is_empty() and @checkpoint.batches.open.is_empty() and @torn_size == 0
-}
-
-// The number of the first record that the log doesn't have.
-pub fn History.next_lsn(self) -> Lsn { @checkpoint_lsn + 1 + @records.size }
-
-// Returns the pages that the records hold in full.
-pub fn History.imaged_pages(self) -> Set<PageId> {
-  claim every id in result {
-    any logged in @records {
-      any image in logged.record.images() { image.id == id }
-    }
-  }
-
-  var ids = Set<PageId>()
-  for logged in @records {
-    for image in logged.record.images() { ids.add(image.id) }
-  }
-
-  ids
-}
 
 // A run adds only to a file that it has saved itself. An earlier run's may have a torn end, or
 // bytes that read back though their sync failed, so its whole frames are `unsaved` until copied.
@@ -73,44 +33,23 @@ pub fn Wal.new(folder: io.Folder, take checkpoint: Checkpoint) -> Wal {
 
 pub fn exists(folder: io.Folder) -> Bool { folder.exists(file_name) }
 
-// Returns none if there's something to recover. That's quick to ask, however many records there
-// are.
+pub fn read(folder: io.Folder) -> History {
+  history.read(folder.open(file_name), _ => {})
+}
+
+// Returns none if there's something to recover.
 pub fn read_if_clean(folder: io.Folder) -> History? {
-  if not may_be_clean(folder.open(file_name)) { return none }
-  history = read(folder)
-  if history.is_clean() { history } else { none }
+  history.read_if_clean(folder.open(file_name))
 }
-
-// A checkpoint with no batches takes far less than this.
-const max_clean_size = 1024
-
-// A longer log is clean only if all that follows its checkpoint is empty frames. Earlier releases
-// kept any number of those.
-fn may_be_clean(file: io.File) -> Bool {
-  start = file.read_exact(0, max_clean_size) else return true
-  first = frame.decode(start) else return false
-  empty = Frame { stamp: first.stamp + 1, payload: [] }.encode()
-  var rest = file.reader(at: first.size())
-  while rest.fill(empty.size) > 0 {
-    if not rest.buffered().starts_with(empty) { return false }
-    rest.skip(empty.size)
-  }
-
-  true
-}
-
-pub fn read(folder: io.Folder) -> History { parse(folder.open(file_name).read_all()).0 }
 
 // Reads the log, to go on with it.
 pub fn open(folder: io.Folder) -> (Wal, History) {
   file = folder.open(file_name)
-  var stored = file.read_all()
-  (history, records_end) = parse(stored)
-
-  // A run's first sync adds a frame even if it has no records, so empty ones would pile up.
-  stored.truncate(records_end)
-  next_lsn = history.next_lsn()
-  (Wal { folder, storage: :unsaved(stored, file), buffer_lsn: next_lsn, next_lsn }, history)
+  var frames = List<u8>()
+  frames.reserve(file.size())
+  found = history.read(file, framed => frames.extend(framed))
+  next_lsn = found.next_lsn()
+  (Wal { folder, storage: :unsaved(frames, file), buffer_lsn: next_lsn, next_lsn }, found)
 }
 
 // Adds a record in memory. A crash loses it unless it has been synced.
@@ -189,37 +128,4 @@ fn check_in_place(folder: io.Folder, log: io.File) {
 
 spec fn ends_with_frame(written: [u8]) -> Bool {
   any Frame.encode(_) returned framed { written.ends_with(framed) }
-}
-
-// Also returns the end of the last frame that has records.
-fn parse(stored: [u8]) -> (History, Size) {
-  first = frame.decode(stored) else fail Damage.log(0)
-  var records = List<Logged>(), end = 0, records_end = 0
-  while frame.decode(stored[end..]) is some(next) and next.stamp == first.stamp + records.size {
-    var at = 0
-    while at < next.payload.size {
-      record = bytes.try_decode_at<Record>(next.payload, edit at) else fail Damage.log(end)
-      records.push(Logged { lsn: first.stamp + records.size, record })
-    }
-
-    end += next.size()
-    if not next.payload.is_empty() { records_end = end }
-  }
-
-  if has_later_frame(stored[end..], first.stamp + records.size) { fail Damage.log(end) }
-  if records.is_empty() { fail Damage.log(0) }
-  :checkpoint(checkpoint) = records.remove(0).record else fail Damage.log(0)
-  torn_size = stored.size - end
-  (History { checkpoint, checkpoint_lsn: first.stamp, records, torn_size }, records_end)
-}
-
-// A frame with a lower stamp doesn't count, since a power cut can expose an old log's blocks.
-fn has_later_frame(rest: [u8], next_lsn: Lsn) -> Bool {
-  for at in 0..rest.size {
-    stamp = frame.peek_stamp(rest[at..]) else continue
-    is_plausible = next_lsn <= stamp <= next_lsn + at
-    if is_plausible and frame.decode(rest[at..]) is not none { return true }
-  }
-
-  false
 }

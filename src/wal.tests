@@ -1,5 +1,6 @@
 import system { FakeDisk }
 import ./batches { Batches }
+import ./damage { Damage }
 import ./helpers { here }
 import ./page { Layout }
 
@@ -54,7 +55,8 @@ test "damage before the last frame is reported, and not taken for a torn end" {
 
   var stored = io.read("log")
   stored[each(0..last_frame)] ^= 1
-  expect parse(stored) fails Damage.log(_)
+  io.save("log", stored)
+  expect read(folder) fails Damage.log(_)
 }
 
 test "a checkpoint replaces the log, and an old log's frames aren't replayed after it" {
@@ -74,6 +76,24 @@ fn add_empty_frames(wal: Wal, count: Size) {
   io.open_to_write("log").add(List.filled(count, empty).flat_map(framed => framed))
 }
 
+test "empty frames aren't copied to the next log, wherever they are" {
+  folder = here()
+  var wal = synced_log(folder, [])
+  checkpoint_frame = io.read("log")
+  add_empty_frames(wal, each(0, 1, 60))
+  add_synced(edit wal, "ann")
+  add_empty_frames(wal, each(0, 1, 60))
+
+  wal = open(folder).0
+  add_synced(edit wal, "bob")
+  added = [(2, "ann"), (3, "bob")].flat_map(((stamp, worker)) => {
+    payload = bytes.encode(Record.begin(worker))
+    Frame { stamp, payload }.encode()
+  })
+
+  expect io.read("log") == checkpoint_frame + added
+}
+
 test "a log counts as clean exactly when it has nothing to recover, whatever its size" {
   folder = here()
 
@@ -85,7 +105,7 @@ test "a log counts as clean exactly when it has nothing to recover, whatever its
     tree_id: u64.max_value(),
   }
 
-  name = "a".repeat(each(1, 2 * max_clean_size))
+  name = "a".repeat(each(1, 2 * history.max_clean_frame_size))
   (has_batch, has_record, is_torn) = (each(false, true), each(false, true), each(false, true))
   if has_batch { checkpoint.batches.begin(name) }
   var wal = Wal.new(folder, checkpoint)
