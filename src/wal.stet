@@ -6,18 +6,16 @@ import ./frame { Frame }
 import ./history { History, Lsn }
 import ./record { Checkpoint, Record }
 
-// A run adds only to a file that it has saved itself. An earlier run's may have a torn end, or
-// bytes that read back though their sync failed, so its whole frames are `unsaved` until copied.
-// `replaces` is the file that the next sync may replace, or none for a new tree.
-type Storage = unsaved(frames: List<u8>, replaces: io.File?) | saved(io.File)
-
 const file_name = "log"
 
+// A run adds only to a file that it has saved itself. An earlier run's may have a torn end, or
+// bytes that read back though their sync failed, so the first sync copies its frames to a new one.
 pub type Wal {
   folder: read io.Folder,
-  storage: Storage = :unsaved([], none),
-  buffer: List<u8> = [],  // the records of the next frame
-  buffer_lsn: Lsn = 1,    // the number of the first of those
+  file: io.File? = none,      // the last one read or saved, and the only one that may be replaced
+  to_copy: List<u8>? = none,  // if the next sync saves a new file, the frames that it starts with
+  buffer: List<u8> = [],      // the records of the next frame
+  buffer_lsn: Lsn = 1,        // the number of the first of those
   pub readonly next_lsn: Lsn = 1,
   pub readonly synced_below: Lsn = 0,  // every record before this one is on the disk
   pub readonly growth: Size = 0,       // the bytes added since the checkpoint
@@ -49,7 +47,7 @@ pub fn open(folder: io.Folder) -> (Wal, History) {
   frames.reserve(file.size())
   found = history.read(file, framed => frames.extend(framed))
   next_lsn = found.next_lsn()
-  (Wal { folder, storage: :unsaved(frames, file), buffer_lsn: next_lsn, next_lsn }, found)
+  (Wal { folder, file, to_copy: frames, buffer_lsn: next_lsn, next_lsn }, found)
 }
 
 // Adds a record in memory. A crash loses it unless it has been synced.
@@ -65,11 +63,7 @@ pub fn Wal.append(edit self, record: Record) -> Lsn {
 
 // Drops every record. The next sync replaces the file, all at once.
 pub fn Wal.start_over(edit self, take checkpoint: Checkpoint) {
-  @storage = match replace(edit @storage, :unsaved([], none)) {
-    :unsaved(_, file) => :unsaved([], file)
-    :saved(file) => :unsaved([], file)
-  }
-
+  @to_copy = some([])
   @buffer = bytes.encode(Record.checkpoint(checkpoint))
   @buffer_lsn = @next_lsn
   @next_lsn += 1
@@ -99,16 +93,15 @@ pub fn Wal.sync(edit self) {
 
   if @synced_below == @next_lsn { return }
   framed = Frame { stamp: @buffer_lsn, payload: @buffer }.encode()
-  match @storage {
-    :saved(file) => {
-      file.add(framed)
-      file.sync()
-    }
-    :unsaved(frames, replaces) => {
-      if replaces is some(file) { check_in_place(@folder, file) }
-      @folder.save(file_name, frames + framed)
-      @storage = :saved(@folder.open_to_write(file_name, create: false))
-    }
+  if take @to_copy.take() is some(copied) {
+    // The old file is given up first, so that nothing is added to it if the save fails.
+    if @file.take() is some(replaced) { check_in_place(@folder, replaced) }
+    @folder.save(file_name, copied + framed)
+    @file = @folder.open_to_write(file_name, create: false)
+  } else {
+    file = @file else panic("a log isn't used again after its save has failed")
+    file.add(framed)
+    file.sync()
   }
 
   @buffer.clear()
