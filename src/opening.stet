@@ -1,7 +1,6 @@
 // How each command opens its tree. A writer locks the folder for itself. Readers share the lock,
 // and trade it for the exclusive one only to recover the tree.
 import io
-import system
 import ./engine { Engine }
 import ./page { Layout }
 import ./page_file { PageFile }
@@ -135,8 +134,7 @@ spec fn took_exclusive_lock() -> Bool {
 
 // Says what `io.lock` does after 10 s, which it leaves out if the wait has a limit.
 fn report_long_wait(folder: io.Folder) {
-  name = system.unquoted_line(folder.name)
-  var line: LogLine = "waiting for the lock on {name}: end the run that has it."
+  var line: LogLine = "waiting for the lock on {folder.name}: end the run that has it."
   line.add(" If that's this run, it has to unlock first.")
   line.add(" On WASI, a crash may have left a file beside it that ends in .saving~, so remove that")
   Log.line(line)

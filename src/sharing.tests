@@ -133,6 +133,22 @@ test "a recovery waits for a log that's still printing, and says so as a run wou
   })
 }
 
+test "a reader that waits to recover quotes an unusual folder's name as a run would"
+    with scenarios {
+  with_two_entries(has_crashed: true, () => {
+    files = tree_files()
+    write_file("é/log", files.log)
+    write_file("é/pages", files.pages)
+    log = start_unread("log é")
+    expect becomes_true(1s, () => has_printed(log))
+    (reader, writer) = (start_command("get é a -q"), start_command("init é"))
+    wait(30s)
+    Pipes.start_reading()
+    expect reader.stderr().starts_with("waiting for the lock on \"é/\"")
+    expect reader.stderr() == writer.stderr()
+  })
+}
+
 table Writing | arguments: Str  | exit_code: Int {
   init        | "init db"       | 3
   run         | "run db script" | 0
