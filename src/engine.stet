@@ -2,6 +2,7 @@
 // but a Refusal, drop the Engine and open it again.
 import io
 import ./batches { Batch, Batches, Change }
+import ./history { History, Logged }
 import ./page { Layout }
 import ./page_source { PageSource }
 import ./pager { Pager }
@@ -9,7 +10,6 @@ import ./record { Record, Write }
 import ./trace { Trace }
 import ./tree
 import ./undo
-import ./history { History, Logged }
 import ./wal { Wal }
 
 // Why a step wasn't taken. Nothing has changed, and an open batch stays open.

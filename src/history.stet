@@ -59,7 +59,9 @@ pub const max_clean_frame_size = 1024
 // Returns none if there's something to recover. That's quick to ask, however many records there
 // are.
 pub fn read_if_clean(file: io.File) -> History? {
-  claim if succeeds and result is some(history) { history.is_clean() }
+  claim if succeeds and result is some(history) {
+    history.is_clean() and any LogReader.finish(_) returned found { identical(history, found) }
+  }
 
   var log = LogReader.new(file)
   log.read_frames(max_clean_frame_size, _ => {})

@@ -1,8 +1,8 @@
 // Prints the tree's pages and the log's records for people to read.
-import ./reader { Reader }
-import ./page { Page }
-import ./survey { Summary }
 import ./history { History }
+import ./page { Page }
+import ./reader { Reader }
+import ./survey { Summary }
 
 pub fn print_tree(edit reader: Reader) {
   summary = reader.survey((position, page) => {

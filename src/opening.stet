@@ -2,12 +2,12 @@
 // and trade it for the exclusive one only to recover the tree.
 import io
 import ./engine { Engine }
+import ./history { History }
 import ./page { Layout }
 import ./page_file { PageFile }
 import ./pager { RecordCount }
 import ./reader { Reader }
 import ./sizing { Sizing }
-import ./history { History }
 import ./wal
 
 // How long a reader waits for the exclusive lock before it looks at the log again.

@@ -4,9 +4,9 @@ import bytes
 import io
 import ./damage { Damage }
 import ./frame { Frame }
+import ./history { History, Lsn }
 import ./page { Layout, Page, PageId, header_id }
 import ./record { TreeId }
-import ./history { History, Lsn }
 
 const file_name = "pages"
 

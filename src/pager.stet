@@ -5,13 +5,13 @@ import io
 import lru { Lru }
 import ./batches { Batches }
 import ./damage { Damage }
+import ./history { History, Lsn }
 import ./node { Node }
 import ./page { Header, Layout, Page, PageId, header_id }
 import ./page_file { PageFile, Stored }
 import ./page_source { PageSource }
 import ./record { Checkpoint, Image, Record, Write }
 import ./sizing { Sizing }
-import ./history { History, Lsn }
 import ./wal { Wal }
 
 pub type RecordCount = Int where it >= 1

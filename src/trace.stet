@@ -1,9 +1,9 @@
 // The engine reports each choice that it makes as an event, and this module puts them in words.
 import ./batches { Change }
+import ./history { Logged, Lsn }
 import ./page { PageId }
 import ./record { Action }
 import ./undo { Obstacle }
-import ./history { Logged, Lsn }
 
 pub type Event =
   | action(Lsn, Action)
